@@ -1,0 +1,138 @@
+// Claims about an average, and the exact arithmetic that says when one is true.
+
+pub type Comparison = above | at_least | below | at_most
+
+// A claim that the average of some value, over all the records, is on one side of a threshold.
+pub data Claim {
+  name: Text,
+  // The least and the greatest value that any record could have, and not just a typical one.
+  low: Int,
+  high: Int,
+  // "At most 2 per 100 records" is `average: :at_most, threshold: 2, per: 100`.
+  average: Comparison,
+  threshold: Int,
+  per: Int = 1,
+  // The average that was reported. It and `spread` guide the bets and the forecast, so if they're
+  // wrong that costs work, but adds no risk.
+  reported: F64,
+  // The values' standard deviation, if it's known. Otherwise it's taken to be as wide as the bounds
+  // allow, and so is one that's wider.
+  spread: F64? = none,
+}
+
+// What's wrong with a claim.
+pub type Flaw = bounds | per | reported | spread | tally
+
+Flaw is Shown {
+  fn text(self) -> Text {
+    match self {
+      :bounds => "low must be less than high"
+      :per => "per must be at least 1"
+      :reported => "the reported average must be from low to high"
+      :spread => "the spread must be finite, and not negative"
+      :tally => "the counts can't be negative, and must fit in a total of at least 1"
+    }
+  }
+}
+
+// Claims that more records are for one option than for its rival, given the reported tally. A
+// record's value is 1 if it's for the option, -1 if it's for the rival, and 0 for both or neither.
+pub fn Claim.outnumbers(name: Str, count: Int, rival: Int, out_of: Int) -> Claim fails Flaw {
+  claim fails == (count < 0 or rival < 0 or out_of < 1 or count + rival > out_of)
+  claim if succeeds {
+    result.low == -1 and result.high == 1 and result.average == :above and result.threshold == 0
+  }
+
+  if count < 0 or rival < 0 or out_of < 1 or count > out_of - rival { fail :tally }
+  lead = F64(count - rival) / F64(out_of)
+  variance = F64(count + rival) / F64(out_of) - lead * lead
+  Claim {
+    name,
+    low: -1,
+    high: 1,
+    average: :above,
+    threshold: 0,
+    reported: lead,
+    spread: variance.sqrt(),
+  }
+}
+
+// What a claim means: whether it's true of this many records, if their values add up to `total`.
+pub spec fn is_true(stated: Claim, total: Int, records: Int) -> Bool {
+  match stated.average {
+    :above => total * stated.per > stated.threshold * records
+    :at_least => total * stated.per >= stated.threshold * records
+    :below => total * stated.per < stated.threshold * records
+    :at_most => total * stated.per <= stated.threshold * records
+  }
+}
+
+// A claim about a given number of records, put in the one form that the rest of the package uses.
+// A value earns a point for each step that it is from the worst one, so more is always better, and
+// the claim is true if all the records together earn the `needed` points.
+pub type Target {
+  pub readonly stated: Claim,
+  pub readonly records: Size,
+  pub readonly needed: i128,
+}
+  claim @stated.low < @stated.high and @stated.per >= 1
+  claim @needed == points_needed(@stated, @records)
+
+pub fn Target.new(stated: Claim, records: Size) -> Target fails Flaw {
+  claim if succeeds {
+    identical(result.stated, stated) and result.records == records
+  }
+
+  if stated.low >= stated.high { fail :bounds }
+  if stated.per < 1 { fail :per }
+  if not (F64(stated.low) <= stated.reported <= F64(stated.high)) { fail :reported }
+  if stated.spread is some(spread) and not (spread.is_finite() and spread >= 0.0) { fail :spread }
+  Target { stated, records, needed: points_needed(stated, records) }
+}
+
+// The points that the best value earns.
+pub fn Target.span(self) -> i128 { i128(@stated.high) - @stated.low }
+
+pub fn Target.allows(self, value: Int) -> Bool { @stated.low <= value <= @stated.high }
+
+pub fn Target.points(self, value: Int) -> i128 {
+  if wants_high(@stated) { i128(value) - @stated.low } else { i128(@stated.high) - value }
+}
+
+// Counting points gives the same answer as comparing the average with the threshold.
+pub proof fn points_decide(target: Target, values: [Int]) {
+  require values.size == target.records
+
+  claim is_true(target.stated, values.sum(), values.size)
+    == (values.sum(value => target.points(value)) >= target.needed)
+
+  points_add_up(target, values)
+}
+
+proof fn points_add_up(target: Target, values: [Int]) {
+  claim values.sum(value => target.points(value))
+    == if wants_high(target.stated) {
+      values.sum() - target.stated.low * values.size
+    } else {
+      target.stated.high * values.size - values.sum()
+    }
+
+  if values.size > 0 { points_add_up(target, values[..values.size - 1]) }
+}
+
+fn wants_high(stated: Claim) -> Bool { stated.average is :above | :at_least }
+
+fn points_needed(stated: Claim, records: Size) -> i128 {
+  require stated.per >= 1
+
+  // The points that would put the average exactly on the threshold are `even` and a fraction.
+  scaled = i128(stated.threshold) * records
+  even = if wants_high(stated) {
+    scaled.floor_div(stated.per) - i128(stated.low) * records
+  } else {
+    (-scaled).floor_div(stated.per) + i128(stated.high) * records
+  }
+
+  can_tie = scaled % stated.per == 0
+  if can_tie and stated.average is :at_least | :at_most { even } else { even + 1 }
+}
