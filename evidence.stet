@@ -1,0 +1,122 @@
+// What the drawn records say about one claim.
+
+import ./claims { Target }
+
+pub type Finding = awaited | missing | value(Int)
+
+pub type Standing =
+  // More findings are needed.
+  | open
+  // It's true, whatever the other records hold.
+  | proved
+  // It's false, whatever the other records hold, even the missing ones.
+  | refuted
+  // It may be true, but can't be while the missing records count as the worst value.
+  | too_many_missing
+
+pub type Evidence {
+  pub readonly target: Target,
+  // One for each record that has been drawn, in draw order.
+  pub readonly findings: List<Finding>,
+  // How many have come back, how many of those were missing, and what the rest have earned.
+  pub readonly inspected: Size,
+  pub readonly missing: Size,
+  points: i128,
+}
+  claim @findings.size <= @target.records
+  claim every finding in @findings { is_allowed(@target, finding) }
+  claim @inspected == @findings.count(finding => finding is not :awaited)
+  claim @missing == @findings.count(finding => finding is :missing)
+  claim @points == @findings.sum(finding => earned(@target, finding))
+
+pub fn Evidence.new(target: Target) -> Evidence {
+  claim identical(result.target, target) and result.findings.is_empty()
+
+  Evidence { target, findings: [], inspected: 0, missing: 0, points: 0 }
+}
+
+// Makes room for the finding of the record that has just been drawn.
+pub fn Evidence.await_next(edit self) {
+  require @findings.size < @target.records
+
+  claim @findings == old @findings + [:awaited] and identical(@target, old @target)
+
+  @findings.push(:awaited)
+}
+
+pub fn Evidence.add(edit self, turn: Int, finding: Finding) {
+  require 0 <= turn < @findings.size, @findings[turn] is :awaited
+  require finding is not :awaited, is_allowed(@target, finding)
+
+  claim @findings == (old @findings).with_item_at(turn, finding)
+  claim identical(@target, old @target)
+
+  @findings[turn] = finding
+  @inspected += 1
+  if finding is :missing { @missing += 1 }
+  @points += earned(@target, finding)
+}
+
+// Being settled outright takes no chances, so it uses every finding, however early it came back.
+pub fn Evidence.standing(self) -> Standing {
+  // Once every record has been inspected, there's always an answer.
+  claim if @inspected == @target.records { result is not :open }
+
+  most = @points + (@target.records - @inspected) * @target.span()
+  if @points >= @target.needed { return :proved }
+  if most + @missing * @target.span() < @target.needed { return :refuted }
+  if most < @target.needed { return :too_many_missing }
+  :open
+}
+
+// What's settled outright is right. `truth` is any values that the records could really have,
+// starting with the drawn ones in draw order. It may give a missing record any value.
+pub proof fn settles_rightly(evidence: Evidence, truth: [Int]) {
+  require truth.size == evidence.target.records
+  require every value in truth { evidence.target.allows(value) }
+  require every turn, finding in evidence.findings {
+    if finding is :value(value) { truth[turn] == value }
+  }
+
+  spec is_true = claims.is_true(evidence.target.stated, truth.sum(), truth.size)
+
+  claim if evidence.standing() is :proved { is_true }
+  claim if evidence.standing() is :refuted { not is_true }
+
+  claims.points_decide(evidence.target, truth)
+  findings_bound_truth(evidence.target, evidence.findings, truth)
+}
+
+// The true points are at least those that were seen, and at most a span more for each unseen value.
+proof fn findings_bound_truth(target: Target, findings: [Finding], truth: [Int]) {
+  require findings.size <= truth.size
+  require every value in truth { target.allows(value) }
+  require every turn, finding in findings {
+    if finding is :value(value) { truth[turn] == value }
+  }
+
+  spec seen = findings.sum(finding => earned(target, finding))
+  spec unseen = truth.size
+    - findings.count(finding => finding is not :awaited)
+    + findings.count(finding => finding is :missing)
+
+  claim seen <= truth.sum(value => target.points(value)) <= seen + unseen * target.span()
+
+  if truth.size > 0 {
+    last = truth.size - 1
+    findings_bound_truth(target, findings[..min(findings.size, last)], truth[..last])
+  }
+}
+
+fn is_allowed(target: Target, finding: Finding) -> Bool {
+  if finding is :value(value) { target.allows(value) } else { true }
+}
+
+fn earned(target: Target, finding: Finding) -> i128 {
+  // A missing record earns what the worst value does, which is never more than any other.
+  claim if finding is :missing {
+    result == min(target.points(target.stated.low), target.points(target.stated.high))
+  }
+
+  if finding is :value(value) { target.points(value) } else { 0 }
+}
