@@ -108,7 +108,7 @@ proof fn findings_bound_truth(target: Target, findings: [Finding], truth: [Int])
   }
 }
 
-fn is_allowed(target: Target, finding: Finding) -> Bool {
+pub fn is_allowed(target: Target, finding: Finding) -> Bool {
   if finding is :value(value) { target.allows(value) } else { true }
 }
 

@@ -1,0 +1,85 @@
+// Two claims that want opposite things: the first wants high values, and the second low ones.
+fn plan_for(records: Int) -> Plan {
+  few_faults = Claim {
+    name: "few faults",
+    low: 0,
+    high: 3,
+    average: :below,
+    threshold: 1,
+    reported: 0.2,
+  }
+
+  Plan { records, claims: [Claim.outnumbers("Ada wins", 6, 3, 10), few_faults], seed: "4 1 6 6 2" }
+}
+
+fn standings(check: Check) -> List<Standing> { check.statuses().map(status => status.standing) }
+
+test "a plan that makes no sense is refused" {
+  plan = plan_for(10)
+  expect Check(Plan { ..plan, records: each(-1, 0, (1 << 56) + 1) }) fails :record_count
+  expect Check(Plan { ..plan, claims: [] }) fails :no_claims
+  expect Check(Plan { ..plan, seed: each("", " ") }) fails :no_seed
+  expect Check(Plan { ..plan, claims: [Claim { ..plan.claims[1], per: 0 }] }) fails :bad_claim(
+    "few faults",
+    :per,
+  )
+}
+
+test "batches don't change the order, and stop at the last record" {
+  var whole = Check(plan_for(10)), split = Check(plan_for(10))
+  order = whole.draw(99)
+  expect order.sorted() == [0, 1, 2, 3, 4, 5, 6, 7, 8, 9]
+  expect split.draw(3) + split.draw(0) + split.draw(6) == order[..9] and split.undrawn() == 1
+  expect split.draw(5) == order[9..] and split.draw(1).is_empty() and split.drawn() == order
+}
+
+test "records are awaited until they're reported" {
+  var check = Check(plan_for(10))
+  batch = check.draw(4)
+  check.report(batch[2], [1, 0])
+  check.report_missing(batch[0])
+  expect check.awaited() == [batch[1], batch[3]]
+}
+
+test "a bad finding is refused, and changes nothing" {
+  var check = Check(plan_for(10))
+  record = check.draw(1)[0]
+  before = check
+  other = each(-1, 10, (record + 1) % 10)
+  expect check.report(other, [1, 0]) fails :not_drawn(other)
+  expect check.report_missing(other) fails :not_drawn(other)
+  expect check.report(record, [1]) fails :value_count(record, 2)
+  expect check.report(record, [1, 0, 0]) fails :value_count(record, 2)
+  expect check.report(record, [-2, 0]) fails :out_of_bounds(record, "Ada wins")
+  expect check.report(record, [1, 4]) fails :out_of_bounds(record, "few faults")
+  expect check.awaited() == [record] and check.statuses() == before.statuses()
+}
+
+test "a finding can be repeated, but not changed" {
+  var check = Check(plan_for(4))
+  [found, lost] = check.draw(2) else panic("two were drawn")
+  for _ in 0..3 {
+    check.report(found, [1, 0])
+    check.report_missing(lost)
+  }
+
+  expect check.report(found, [1, 1]) fails :conflict(found)
+  expect check.report_missing(found) fails :conflict(found)
+  expect check.report(lost, [-1, 3]) fails :conflict(lost)
+  expect standings(check) == [:open, :open]
+}
+
+test "a missing record is the worst value for each claim in its own way" {
+  var check = Check(plan_for(3))
+  batch = check.draw(3)
+  check.report(batch[0], [1, 0])
+  check.report(batch[1], [0, 0])
+  check.report_missing(batch[2])
+  expect standings(check) == [:too_many_missing, :too_many_missing]
+}
+
+test "errors say what to mend" {
+  expect "{PlanError.bad_claim("fill", :bounds)}"
+    == `in the claim "fill", low must be less than high`
+  expect "{FindingError.value_count(7, 1)}" == "record 7 needs 1 value, one for each claim"
+}
