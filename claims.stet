@@ -93,6 +93,10 @@ pub fn Target.new(stated: Claim, records: Size) -> Target fails Flaw {
 // The points that the best value earns.
 pub fn Target.span(self) -> i128 { i128(@stated.high) - @stated.low }
 
+pub fn Target.worst(self) -> Int {
+  if wants_high(@stated) { @stated.low } else { @stated.high }
+}
+
 pub fn Target.allows(self, value: Int) -> Bool { @stated.low <= value <= @stated.high }
 
 pub fn Target.points(self, value: Int) -> i128 {

@@ -1,0 +1,101 @@
+// The betting score for one claim.
+//
+// A bettor starts with 1, and bets on each record at odds that would be fair if the claim were only
+// just false. So if it is false, her money isn't expected to grow, and by Ville's inequality the
+// chance that it ever reaches 1 / risk is at most the risk. This is the test of Waudby-Smith and
+// Ramdas, "Estimating means of bounded random variables by betting", without replacement.
+//
+// How much to stake depends on the true margin, which nobody knows. So the money is split among
+// purses that each stake their own fixed share, and the best of them soon holds most of it.
+
+import ./claims { Target }
+import ./shape { Shape }
+
+// The share of the money that starts in the purse that suits the reported figure.
+const trust_in_report = 0.75
+
+// Every purse keeps something back, or one worst value would empty it for good.
+const boldest_stake = 31.0 / 32.0
+
+pub type Risk = F64 where 0.0 < it < 1.0 and (1.0 / it).is_finite()
+
+pub data Purse { stake: F64, money: F64 }
+
+pub type Score {
+  pub readonly purses: List<Purse>,
+  // The purses' total. It stops changing once it has reached the goal.
+  pub readonly value: F64,
+  pub readonly goal: F64,
+  // How many records haven't been scored, and the most points they can hold if the claim is false.
+  pub readonly left: Size,
+  pub readonly slack: i128,
+  // The points of each record that has been scored, in order.
+  pub readonly history: ProofOnly<List<i128>>,
+}
+
+pub fn Score.new(target: Target, risk: Risk) -> Score {
+  claim result.value == 1.0 and result.goal == 1.0 / risk and result.history.is_empty()
+  claim result.left == target.records and result.slack == target.needed - 1
+
+  slack = target.needed - 1
+  even = F64(slack) / F64(target.span() * target.records)
+  Score {
+    purses: opening_purses(Shape.reported(target), even, target.records),
+    value: 1.0,
+    goal: 1.0 / risk,
+    left: target.records,
+    slack,
+    history: proof_only([]),
+  }
+}
+
+pub fn Score.has_crossed(self) -> Bool { @value >= @goal }
+
+// Settles the bets on the next record, which has earned these points.
+pub fn Score.add(edit self, points: i128) {
+  require @left >= 1, points >= 0
+
+  claim @history == old @history + [points] and identical(@goal, old @goal)
+  claim @left == old @left - 1 and @slack == old @slack - points
+  claim if (old self).has_crossed() { @has_crossed() }
+
+  // With no slack there are no fair odds, but the next point that's earned proves the claim.
+  if @slack > 0 and not @has_crossed() {
+    payout = F64(points) * F64(@left) / F64(@slack)
+    for edit purse in @purses { purse.money *= purse.growth(payout) }
+    @value = @purses.sum(purse => purse.money)
+  }
+
+  @left -= 1
+  @slack -= points
+  @history = proof_only(@history + [points])
+}
+
+// What the purse's money is multiplied by, if each unit that's staked pays this much back.
+pub fn Purse.growth(self, payout: F64) -> F64 { 1.0 - @stake + @stake * payout }
+
+// `even` is the highest mean, on a Shape's scale, at which the claim is false.
+fn opening_purses(reported: Shape, even: F64, records: Size) -> List<Purse> {
+  stakes = ladder(even, records)
+  can_trust = reported.mean > even
+  each_gets = (if can_trust { 1.0 - trust_in_report } else { 1.0 }) / F64(stakes.size)
+  var purses = stakes.map(stake => Purse { stake, money: each_gets })
+  if can_trust {
+    // By Kelly's rule, this stake grows fastest if the report is right.
+    kelly = (reported.mean - even) / (reported.peak() - even)
+    purses.push(Purse { stake: min(kelly, boldest_stake), money: trust_in_report })
+  }
+
+  purses
+}
+
+// Stakes for every size of margin. Each has half the odds of the one before, and they end where one
+// would be too timid to get anywhere before the records ran out.
+fn ladder(even: F64, records: Size) -> List<F64> {
+  var stakes = List<F64>(), odds = 16.0
+  loop {
+    stakes.push(odds / (1.0 + odds))
+    odds /= 2.0
+    if not (0.0 < even <= odds * odds * F64(records) * (1.0 - even)) { return stakes }
+  }
+}

@@ -1,0 +1,92 @@
+import ./claims { Claim, Comparison }
+
+fn majority(records: Size, reported: F64) -> Target {
+  Target(
+    Claim { name: "", low: 0, high: 1, average: :above, threshold: 1, per: 2, reported },
+    records,
+  )
+}
+
+fn after(take score: Score, points: [Int]) -> Score {
+  for earned in points { score.add(earned) }
+  score
+}
+
+test "the odds allow for the records that have been taken out" {
+  // At most 5 of 10 are for a false claim. The draws pay 10/5, then 9/4, then nothing.
+  start = Score { ..Score(majority(10, 0.7), 0.05), purses: [Purse { stake: 0.5, money: 1.0 }] }
+  expect after(start, [1]).value == 1.5
+  expect after(start, [1, 1]).value == 1.5 * 1.625
+  expect after(start, [1, 1, 0]).value == 1.5 * 1.625 * 0.5
+}
+
+test "most of the money goes on the stake that suits the report" {
+  expect Score(majority(1000, 0.6), 0.05).purses.last() is some(purse)
+    and purse.stake.is_near(0.2, 1e-12)
+    and purse.money == 0.75
+}
+
+test "a score that has crossed stays there" {
+  crossed = after(Score(majority(1000, 0.9), 0.05), List.filled(10, 1))
+  expect crossed.has_crossed() and after(crossed, List.filled(100, 0)).value == crossed.value
+}
+
+type Share = Int where 0 <= it <= 100
+
+// The risk limit needs this of the purses, whatever the claim and the report.
+test "the bettor starts with 1, and never stakes more than she has" (
+  records: Size,
+  a: Int,
+  b: Int,
+  average: Comparison,
+  threshold: Int,
+  per: u8,
+  share: Share,
+  spread: u8?,
+) {
+  (low, high) = (min(a, b), max(a, b))
+  if low == high or records == 0 { return }
+  reported = (F64(low) + (F64(high) - F64(low)) * F64(share) / 100.0).clamp(F64(low), F64(high))
+  stated = Claim {
+    name: "",
+    low,
+    high,
+    average,
+    threshold,
+    per: Int(per) + 1,
+    reported,
+    spread: spread.map(n => F64(n)),
+  }
+
+  purses = Score(Target(stated, records), 0.05).purses
+  expect purses.sum(purse => purse.money).is_near(1.0, 1e-12)
+  expect purses.all(purse => purse.money > 0.0 and 0.0 < purse.stake < 1.0)
+}
+
+type Points = Int where 0 <= it <= 4
+type Records = List<Points> where 1 <= it.size <= 30
+
+test "if the claim is false, no bet is expected to gain" (
+  records: Records,
+  share: Share,
+  gap: Points,
+) {
+  // With no gap the claim misses by a single point, and every bet is exactly fair.
+  stated = Claim {
+    name: "",
+    low: 0,
+    high: 4,
+    average: :above,
+    threshold: records.sum() + gap,
+    per: records.size,
+    reported: F64(share) / 25.0,
+  }
+
+  var score = Score(Target(stated, records.size), 1e-9)
+  for turn, points in records {
+    expected = records[turn..].sum(next => after(score, [next]).value) / F64(records.size - turn)
+    expect expected <= score.value * (1.0 + 1e-12)
+    if gap == 0 { expect expected >= score.value * (1.0 - 1e-12) }
+    score.add(points)
+  }
+}
