@@ -6,6 +6,7 @@ pub module
 import ./claims { Target }
 import ./deck { Deck }
 import ./evidence { Evidence, Finding }
+import ./score { Risk }
 
 pub type Claim = claims.Claim
 pub type Comparison = claims.Comparison
@@ -17,17 +18,25 @@ pub data Plan {
   // How many records there should be, counting any that are lost. They're numbered from 0.
   records: Int,
   claims: List<Claim>,
+  // The most that you'll accept as the chance of confirming a claim that's false, such as 0.05.
+  risk: F64,
   // Decides the draw order. Choose it once, at random, after the records have been numbered.
   seed: Text,
 }
 
-pub type PlanError = record_count | no_claims | no_seed | bad_claim(name: Text, flaw: Flaw)
+pub type PlanError =
+  | record_count
+  | no_claims
+  | bad_risk
+  | no_seed
+  | bad_claim(name: Text, flaw: Flaw)
 
 PlanError is Shown {
   fn text(self) -> Text {
     match self {
       :record_count => "there must be from 1 to 2^56 records"
       :no_claims => "there must be at least one claim"
+      :bad_risk => "the risk must be more than 0 and less than 1"
       :no_seed => "the seed can't be blank"
       :bad_claim(name, flaw) => "in the claim \"{name}\", {flaw}"
     }
@@ -54,18 +63,24 @@ FindingError is Shown {
 }
 
 // How one claim stands.
-pub data Status { name: Text, standing: Standing }
+pub data Status {
+  name: Text,
+  standing: Standing,
+  // Starts at 1, and grows when the findings favor the claim. It stops once it reaches 1 / risk.
+  score: F64,
+}
 
 // A check that's under way. It has one Evidence for each claim, in the plan's order.
-pub type Check { deck: Deck, evidence: List<Evidence> }
+pub type Check { deck: Deck, evidence: List<Evidence>, risk: Risk }
   claim @evidence.size >= 1
   claim every one in @evidence {
     one.target.records == @deck.size and one.findings.size == @deck.drawn.size
   }
+  claim every one in @evidence { one.score.goal == 1.0 / @risk }
 
 pub fn Check.new(plan: Plan) -> Check fails PlanError {
   claim if succeeds {
-    result.deck.size == plan.records and result.drawn().is_empty()
+    result.deck.size == plan.records and result.risk == plan.risk and result.drawn().is_empty()
   }
 
   claim if succeeds {
@@ -76,6 +91,7 @@ pub fn Check.new(plan: Plan) -> Check fails PlanError {
   records = Size.of(plan.records) else fail :record_count
   if records == 0 { fail :record_count }
   if plan.claims.is_empty() { fail :no_claims }
+  risk = Risk.of(plan.risk) else fail :bad_risk
 
   // A seed that was left blank would give an order that anyone could have known in advance.
   if plan.seed.is_blank() { fail :no_seed }
@@ -83,10 +99,10 @@ pub fn Check.new(plan: Plan) -> Check fails PlanError {
   var all = List<Evidence>()
   for stated in plan.claims {
     target = Target(stated, records) catch flaw { fail :bad_claim(stated.name, flaw) }
-    all.push(Evidence(target))
+    all.push(Evidence(target, risk))
   }
 
-  Check { deck: Deck(records, plan.seed), evidence: all }
+  Check { deck: Deck(records, plan.seed), evidence: all, risk }
 }
 
 // Draws the next `count` records, or all that are left if there are fewer, and returns their
@@ -94,6 +110,12 @@ pub fn Check.new(plan: Plan) -> Check fails PlanError {
 pub fn Check.draw(edit self, count: Size) -> List<Int> {
   claim result.size == min(count, (old self).undrawn())
   claim @drawn() == (old self).drawn() + result
+  claim identical(@risk, old @risk) and @evidence.size == old @evidence.size
+  claim every at, one in old @evidence {
+    identical(@evidence[at].target, one.target)
+      and identical(@evidence[at].score, one.score)
+      and one.findings.is_prefix_of(@evidence[at].findings)
+  }
 
   var batch = List<Int>()
   for _ in 0..min(count, @undrawn()) {
@@ -181,7 +203,17 @@ pub fn Check.awaited(self) -> List<Int> {
 
 // How each claim stands, in the plan's order.
 pub fn Check.statuses(self) -> List<Status> {
-  @evidence.map(one => Status { name: one.target.stated.name, standing: one.standing() })
+  claim result.size == @evidence.size
+  claim every at, status in result { status.standing == @evidence[at].standing() }
+  claim every status in result {
+    if status.standing is :confirmed_by_score { status.score >= 1.0 / @risk }
+  }
+
+  @evidence.map(one => Status {
+    name: one.target.stated.name,
+    standing: one.standing(),
+    score: one.score.value,
+  })
 }
 
 // No record is drawn twice, and none is made up.
@@ -204,6 +236,7 @@ spec fn Check.can_accept(self, record: Int, findings: [Finding]) -> Bool {
 spec fn has_accepted(before: Check, after: Check, record: Int, findings: [Finding]) -> Bool {
   turn = before.deck.turn_of(record) else return false
   identical(after.deck, before.deck)
+    and identical(after.risk, before.risk)
     and after.evidence.size == before.evidence.size
     and findings.size == before.evidence.size
     and every at, one in before.evidence {

@@ -9,7 +9,12 @@ fn plan_for(records: Int) -> Plan {
     reported: 0.2,
   }
 
-  Plan { records, claims: [Claim.outnumbers("Ada wins", 6, 3, 10), few_faults], seed: "4 1 6 6 2" }
+  Plan {
+    records,
+    claims: [Claim.outnumbers("Ada wins", 6, 3, 10), few_faults],
+    risk: 0.05,
+    seed: "4 1 6 6 2",
+  }
 }
 
 fn standings(check: Check) -> List<Standing> { check.statuses().map(status => status.standing) }
@@ -18,6 +23,7 @@ test "a plan that makes no sense is refused" {
   plan = plan_for(10)
   expect Check(Plan { ..plan, records: each(-1, 0, (1 << 56) + 1) }) fails :record_count
   expect Check(Plan { ..plan, claims: [] }) fails :no_claims
+  expect Check(Plan { ..plan, risk: each(0.0, 1.0, -0.1, 5.0, F64.nan()) }) fails :bad_risk
   expect Check(Plan { ..plan, seed: each("", " ") }) fails :no_seed
   expect Check(Plan { ..plan, claims: [Claim { ..plan.claims[1], per: 0 }] }) fails :bad_claim(
     "few faults",
@@ -76,6 +82,24 @@ test "a missing record is the worst value for each claim in its own way" {
   check.report(batch[1], [0, 0])
   check.report_missing(batch[2])
   expect standings(check) == [:too_many_missing, :too_many_missing]
+}
+
+test "a finding isn't scored until those drawn before it are back" {
+  var check = Check(plan_for(1000))
+  batch = check.draw(30)
+  for record in batch[1..] { check.report(record, [1, 0]) }
+  expect check.statuses().all(status => status.score == 1.0 and status.standing == :open)
+  check.report(batch[0], [1, 0])
+  expect check.statuses().all(status => status.score >= 20.0)
+  expect standings(check) == [:confirmed_by_score, :confirmed_by_score]
+}
+
+test "a lucky score gives way to records that refute the claim" {
+  var check = Check(plan_for(100))
+  for record in check.draw(20) { check.report(record, [1, 0]) }
+  expect standings(check) == [:confirmed_by_score, :confirmed_by_score]
+  for record in check.draw(50) { check.report(record, [-1, 0]) }
+  expect standings(check) == [:refuted, :proved]
 }
 
 test "errors say what to mend" {

@@ -1,18 +1,23 @@
 // What the drawn records say about one claim.
 
 import ./claims { Target }
+import ./score { Risk, Score }
 
 pub type Finding = awaited | missing | value(Int)
 
 pub type Standing =
   // More findings are needed.
   | open
+  // Its score has reached 1 / risk.
+  | confirmed_by_score
   // It's true, whatever the other records hold.
   | proved
   // It's false, whatever the other records hold, even the missing ones.
   | refuted
   // It may be true, but can't be while the missing records count as the worst value.
   | too_many_missing
+
+pub fn Standing.is_confirmed(self) -> Bool { self is :confirmed_by_score | :proved }
 
 pub type Evidence {
   pub readonly target: Target,
@@ -22,17 +27,36 @@ pub type Evidence {
   pub readonly inspected: Size,
   pub readonly missing: Size,
   points: i128,
+  // Has been given the first `scored` findings. Later ones wait for those that were drawn before.
+  pub readonly score: Score,
+  pub readonly scored: Size,
 }
   claim @findings.size <= @target.records
   claim every finding in @findings { is_allowed(@target, finding) }
   claim @inspected == @findings.count(finding => finding is not :awaited)
   claim @missing == @findings.count(finding => finding is :missing)
   claim @points == @findings.sum(finding => earned(@target, finding))
+  // Findings are scored in draw order, each once, up to the first that hasn't come back.
+  claim @scored <= @findings.size and every turn in 0..@scored { @findings[turn] is not :awaited }
+  claim @scored == @findings.size or @findings[@scored] is :awaited
+  claim @score.history == @findings[..@scored].map(finding => earned(@target, finding))
+  // The odds on the next record are set by just the ones before it.
+  claim @score.left == @target.records - @scored
+  claim @score.slack == @target.needed - 1 - @score.history.sum()
 
-pub fn Evidence.new(target: Target) -> Evidence {
+pub fn Evidence.new(target: Target, risk: Risk) -> Evidence {
   claim identical(result.target, target) and result.findings.is_empty()
+  claim result.score.goal == 1.0 / risk
 
-  Evidence { target, findings: [], inspected: 0, missing: 0, points: 0 }
+  Evidence {
+    target,
+    findings: [],
+    inspected: 0,
+    missing: 0,
+    points: 0,
+    score: Score(target, risk),
+    scored: 0,
+  }
 }
 
 // Makes room for the finding of the record that has just been drawn.
@@ -40,6 +64,7 @@ pub fn Evidence.await_next(edit self) {
   require @findings.size < @target.records
 
   claim @findings == old @findings + [:awaited] and identical(@target, old @target)
+  claim identical(@score, old @score)
 
   @findings.push(:awaited)
 }
@@ -49,16 +74,25 @@ pub fn Evidence.add(edit self, turn: Int, finding: Finding) {
   require finding is not :awaited, is_allowed(@target, finding)
 
   claim @findings == (old @findings).with_item_at(turn, finding)
-  claim identical(@target, old @target)
+  claim identical(@target, old @target) and identical(@score.goal, old @score.goal)
 
   @findings[turn] = finding
   @inspected += 1
   if finding is :missing { @missing += 1 }
   @points += earned(@target, finding)
+
+  while @scored < @findings.size and @findings[@scored] is not :awaited {
+    @score.add(earned(@target, @findings[@scored]))
+    @scored += 1
+  }
 }
 
 // Being settled outright takes no chances, so it uses every finding, however early it came back.
 pub fn Evidence.standing(self) -> Standing {
+  claim (result is :proved) == (@points >= @target.needed)
+  claim if result is :confirmed_by_score { @score.value >= @score.goal }
+  claim if @score.value >= @score.goal { result is not :open }
+
   // Once every record has been inspected, there's always an answer.
   claim if @inspected == @target.records { result is not :open }
 
@@ -66,7 +100,7 @@ pub fn Evidence.standing(self) -> Standing {
   if @points >= @target.needed { return :proved }
   if most + @missing * @target.span() < @target.needed { return :refuted }
   if most < @target.needed { return :too_many_missing }
-  :open
+  if @score.has_crossed() { :confirmed_by_score } else { :open }
 }
 
 // What's settled outright is right. `truth` is any values that the records could really have,

@@ -12,7 +12,7 @@ fn after(findings: [Finding]) -> Evidence {
     reported: 0.0,
   }
 
-  var evidence = Evidence(Target(stated, 5))
+  var evidence = Evidence(Target(stated, 5), 0.001)
   for turn, finding in findings {
     evidence.await_next()
     if finding is not :awaited { evidence.add(turn, finding) }
