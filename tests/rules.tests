@@ -1,0 +1,163 @@
+// The rules in NOTES.md, tried through the calls that a user has.
+
+import confident { Check, Claim, Comparison, Plan, Standing }
+
+type Value = Int where -1 <= it <= 2
+
+// What a record holds, and what becomes of it: whether it's lost, and how late it's reported.
+data Record { value: Value, luck: u8, delay: u8 }
+type Records = List<Record> where 1 <= it.size <= 40
+
+fn Record.is_lost(self) -> Bool { @luck % 8 == 7 }
+
+// A threshold or a reported average, in quarters.
+type Quarters = Int where -4 <= it <= 8
+data Statement { average: Comparison, threshold: Quarters, reported: Quarters }
+
+fn start(statement: Statement, records: Int, risk: F64) -> Check {
+  stated = Claim {
+    name: "",
+    low: -1,
+    high: 2,
+    average: statement.average,
+    threshold: statement.threshold,
+    per: 4,
+    reported: F64(statement.reported) / 4.0,
+  }
+
+  Check(Plan { records, claims: [stated], risk, seed: "dice" })
+}
+
+fn send(edit check: Check, number: Int, record: Record) {
+  if record.is_lost() { check.report_missing(number) } else { check.report(number, [record.value]) }
+}
+
+fn Statement.holds(self, values: [Int]) -> Bool {
+  excess = 4 * values.sum() - @threshold * values.size
+  match @average {
+    :above => excess > 0
+    :at_least => excess >= 0
+    :below => excess < 0
+    :at_most => excess <= 0
+  }
+}
+
+// The best and the worst value for the claim.
+fn Statement.extremes(self) -> (Int, Int) {
+  if @average is :above | :at_least { (2, -1) } else { (-1, 2) }
+}
+
+// Works out a standing from scratch, by filling in the values that haven't been seen.
+fn plain_standing(
+  statement: Statement,
+  records: [Record],
+  seen: Set<Int>,
+  has_crossed: Bool,
+) -> Standing {
+  (best, worst) = statement.extremes()
+  if statement.holds(filled(records, seen, worst, worst)) { return :proved }
+  if not statement.holds(filled(records, seen, best, best)) { return :refuted }
+  if not statement.holds(filled(records, seen, best, worst)) { return :too_many_missing }
+  if has_crossed { :confirmed_by_score } else { :open }
+}
+
+fn filled(records: [Record], seen: Set<Int>, unseen: Int, lost: Int) -> List<Int> {
+  List.filled_by(records.size, number => {
+    if not seen.has(number) {
+      unseen
+    } else if records[number].is_lost() {
+      lost
+    } else {
+      records[number].value
+    }
+  })
+}
+
+test "late findings give the same scores as prompt ones, and the standings of a plain model" (
+  statement: Statement,
+  records: Records,
+) {
+  var late = start(statement, records.size, 0.25), prompt = start(statement, records.size, 0.25)
+  order = late.draw(records.size)
+
+  // scores[n] is the score after n records, if each is reported before the next is drawn.
+  var scores: List<F64> = [1.0]
+  for number in order {
+    expect prompt.draw(1) == [number]
+    send(edit prompt, number, records[number])
+    scores.push(prompt.statuses()[0].score)
+  }
+
+  var seen = Set<Int>()
+  for number in order.sorted_by(number => records[number].delay) {
+    send(edit late, number, records[number])
+    seen.add(number)
+    score = scores[order.find_where(drawn => not seen.has(drawn)) else order.size]
+    status = late.statuses()[0]
+    expect status.score == score
+    expect status.standing == plain_standing(statement, records, seen, score >= 4.0)
+    expect late.awaited() == order.filter(drawn => not seen.has(drawn))
+  }
+}
+
+test "a missing record scores as the worst value, and never helps" (
+  statement: Statement,
+  records: Records,
+) {
+  var lossy = start(statement, records.size, 0.25)
+  order = lossy.draw(records.size)
+  var worst = copy lossy, whole = copy lossy
+  for number in order {
+    record = records[number]
+    send(edit lossy, number, record)
+    worst.report(number, [if record.is_lost() { statement.extremes().1 } else { record.value }])
+    whole.report(number, [record.value])
+    expect lossy.statuses()[0].score == worst.statuses()[0].score
+    if lossy.statuses()[0].standing.is_confirmed() {
+      expect whole.statuses()[0].standing.is_confirmed()
+    }
+  }
+}
+
+// The exact chance that the claim is ever confirmed, over every order of the undrawn records.
+// counts[i] of those have the value i - 1.
+fn chance_of_confirming(take check: Check, counts: [Int]) -> F64 {
+  standing = check.statuses()[0].standing
+  if standing is not :open {
+    return if standing.is_confirmed() { 1.0 } else { 0.0 }
+  }
+
+  number = check.draw(1)[0]
+  var chance = 0.0
+  for at, count in counts {
+    if count == 0 { continue }
+    var next = copy check, rest = copy counts
+    next.report(number, [at - 1])
+    rest[at] -= 1
+    chance += F64(count) / F64(counts.sum()) * chance_of_confirming(next, rest)
+  }
+
+  chance
+}
+
+test "over every draw order, a claim that's only just false is confirmed within the risk" {
+  (average, threshold, counts) = each(
+    (Comparison.above, 2, [6, 0, 0, 6]),  // The average is exactly the threshold.
+    (Comparison.above, 0, [4, 2, 2, 1]),
+    (Comparison.below, 0, [8, 0, 0, 4]),
+    (Comparison.at_least, 4, [3, 0, 1, 5]),   // The total is one short.
+    (Comparison.at_most, -2, [10, 1, 0, 2]),  // The total is half a point over.
+  )
+
+  risk = each(0.1, 0.5)
+  check = start(Statement { average, threshold, reported: each(-4, 0, 5, 8) }, counts.sum(), risk)
+  expect chance_of_confirming(check, counts) <= risk
+}
+
+// A score that hardly moved would pass the last test too. These orders were counted separately, in
+// exact fractions. They use half of the risk, since so few records make the score overshoot its
+// goal.
+test "bold bets on a tie win in 114 of its 924 orders" {
+  check = start(Statement { average: :above, threshold: 2, reported: 6 }, 12, 0.25)
+  expect chance_of_confirming(check, [6, 0, 0, 6]).is_near(114.0 / 924.0, 1e-12)
+}
