@@ -6,6 +6,7 @@ pub module
 import ./claims { Target }
 import ./deck { Deck }
 import ./evidence { Evidence, Finding }
+import ./forecast { records_needed }
 import ./score { Risk }
 
 pub type Claim = claims.Claim
@@ -68,6 +69,14 @@ pub data Status {
   standing: Standing,
   // Starts at 1, and grows when the findings favor the claim. It stops once it reaches 1 / risk.
   score: F64,
+}
+
+// The work that's likely to be left, if sampling goes on until every claim is settled.
+pub data Forecast {
+  // Records to inspect, including any that have been drawn and are still awaited.
+  to_inspect: Size,
+  // How many of those haven't been drawn yet.
+  to_draw: Size,
 }
 
 // A check that's under way. It has one Evidence for each claim, in the plan's order.
@@ -214,6 +223,28 @@ pub fn Check.statuses(self) -> List<Status> {
     standing: one.standing(),
     score: one.score.value,
   })
+}
+
+// Forecasts from the reported figures at first, and from the findings as they contradict those.
+// It's a typical amount and not a limit: luck can easily halve it or double it.
+pub fn Check.forecast(self) -> Forecast {
+  claim result.to_draw <= @undrawn() and result.to_draw <= result.to_inspect
+  claim (result.to_inspect == 0) == @evidence.all(one => one.standing() is not :open)
+
+  var most = Forecast { to_inspect: 0, to_draw: 0 }
+  for at, one in @evidence {
+    invariant (most.to_inspect == 0) == @evidence[..at].all(done => done.standing() is not :open)
+
+    if one.standing() is not :open { continue }
+    end = one.scored + records_needed(one)
+    to_draw = max(end - one.findings.size, 0)
+    awaited = one.findings[one.scored..end - to_draw].count(finding => finding is :awaited)
+    if awaited + to_draw > most.to_inspect {
+      most = Forecast { to_inspect: awaited + to_draw, to_draw }
+    }
+  }
+
+  most
 }
 
 // No record is drawn twice, and none is made up.

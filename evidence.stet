@@ -2,6 +2,7 @@
 
 import ./claims { Target }
 import ./score { Risk, Score }
+import ./shape { Sample }
 
 pub type Finding = awaited | missing | value(Int)
 
@@ -27,8 +28,9 @@ pub type Evidence {
   pub readonly inspected: Size,
   pub readonly missing: Size,
   points: i128,
-  // Has been given the first `scored` findings. Later ones wait for those that were drawn before.
+  // These have been given the first `scored` findings. Later ones wait for those drawn before them.
   pub readonly score: Score,
+  pub readonly sample: Sample,
   pub readonly scored: Size,
 }
   claim @findings.size <= @target.records
@@ -55,6 +57,7 @@ pub fn Evidence.new(target: Target, risk: Risk) -> Evidence {
     missing: 0,
     points: 0,
     score: Score(target, risk),
+    sample: Sample.empty(),
     scored: 0,
   }
 }
@@ -82,7 +85,9 @@ pub fn Evidence.add(edit self, turn: Int, finding: Finding) {
   @points += earned(@target, finding)
 
   while @scored < @findings.size and @findings[@scored] is not :awaited {
-    @score.add(earned(@target, @findings[@scored]))
+    points = earned(@target, @findings[@scored])
+    @score.add(points)
+    @sample.add(F64(points) / F64(@target.span()))
     @scored += 1
   }
 }

@@ -28,3 +28,32 @@ pub fn Shape.reported(target: Target) -> Shape {
 // Of all the values that have this shape, the hardest to bet on are a mix of 0 and one other
 // value. This is that other value.
 pub fn Shape.peak(self) -> F64 { @mean + @width * (1.0 - @mean) }
+
+pub fn Shape.variance(self) -> F64 { @width * @mean * (1.0 - @mean) }
+
+// A summary of the scaled values that have been scored, kept by Welford's method.
+pub type Sample {
+  pub readonly count: F64 = 0.0,
+  pub readonly mean: F64 = 0.0,
+  // The sum of the squared distances from the mean.
+  squares: F64 = 0.0,
+}
+
+pub fn Sample.empty() -> Sample { Sample {} }
+
+pub fn Sample.add(edit self, value: F64) {
+  step = value - @mean
+  @count += 1.0
+  @mean += step / @count
+  @squares += step * (value - @mean)
+}
+
+// The shape of this sample together with `count` values of another shape.
+pub fn Sample.pooled_with(self, other: Shape, count: F64) -> Shape {
+  all = @count + count
+  between = (@mean - other.mean).powi(2) * @count * count / all
+  Shape(
+    (@mean * @count + other.mean * count) / all,
+    (@squares + other.variance() * count + between) / all,
+  )
+}

@@ -1,0 +1,38 @@
+// Made-up records and plans that several tests use.
+
+import confident { Check, Claim, Plan }
+
+pub fn check_of(stated: Claim, records: Int, seed: Int = 0) -> Check {
+  Check(Plan { records, claims: [stated], risk: 0.05, seed: "{seed}" })
+}
+
+// A race between two options, in which the first was reported to get this percentage.
+pub fn race(percent: Int) -> Claim { Claim.outnumbers("race", percent, 100 - percent, 100) }
+
+// The value of a record in a race that the first option really got this percentage of.
+pub fn vote(record: Int, percent: Int) -> Int {
+  if record % 100 < percent { 1 } else { -1 }
+}
+
+pub fn at_most_one_percent(reported: F64) -> Claim {
+  Claim { name: "faults", low: 0, high: 1, average: :at_most, threshold: 1, per: 100, reported }
+}
+
+// Packets that were reported to hold 505 g on average, and should hold at least 500 g.
+pub fn fill(spread: F64?) -> Claim {
+  Claim {
+    name: "fill",
+    low: 0,
+    high: 600,
+    average: :at_least,
+    threshold: 500,
+    reported: 505.0,
+    spread,
+  }
+}
+
+pub fn grams(record: Int) -> Int { 495 + record % 21 }
+
+pub fn inspect(edit check: Check, count: Size, value_of: fn(Int) -> Int) {
+  for record in check.draw(count) { check.report(record, [value_of(record)]) }
+}
