@@ -6,7 +6,7 @@ pub module
 import ./claims { Target }
 import ./deck { Deck }
 import ./evidence { Evidence, Finding }
-import ./forecast { records_needed }
+import ./forecast { is_better_counted, records_needed }
 import ./score { Risk }
 
 pub type Claim = claims.Claim
@@ -23,6 +23,9 @@ pub data Plan {
   risk: F64,
   // Decides the draw order. Choose it once, at random, after the records have been numbered.
   seed: Text,
+  // The work for each record in a full count, as a share of the work for one that's drawn. It
+  // decides when to advise counting everything, and is more than 0 and at most 1.
+  count_cost: F64 = 0.5,
 }
 
 pub type PlanError =
@@ -30,6 +33,7 @@ pub type PlanError =
   | no_claims
   | bad_risk
   | no_seed
+  | bad_count_cost
   | bad_claim(name: Text, flaw: Flaw)
 
 PlanError is Shown {
@@ -39,6 +43,7 @@ PlanError is Shown {
       :no_claims => "there must be at least one claim"
       :bad_risk => "the risk must be more than 0 and less than 1"
       :no_seed => "the seed can't be blank"
+      :bad_count_cost => "count_cost must be more than 0 and at most 1"
       :bad_claim(name, flaw) => "in the claim \"{name}\", {flaw}"
     }
   }
@@ -71,6 +76,18 @@ pub data Status {
   score: F64,
 }
 
+// What to do next.
+pub type Advice =
+  // Stop: every claim is confirmed.
+  | stop_confirmed
+  // Stop: every claim is settled, and at least one isn't confirmed. `statuses` says which, and why.
+  | stop_unconfirmed
+  // Inspect the records that are awaited, or draw more.
+  | keep_going
+  // Sampling looks like more work than a full count. Draw all the rest, and report them in any
+  // order. It's just as safe to go on sampling instead.
+  | count_everything
+
 // The work that's likely to be left, if sampling goes on until every claim is settled.
 pub data Forecast {
   // Records to inspect, including any that have been drawn and are still awaited.
@@ -80,7 +97,7 @@ pub data Forecast {
 }
 
 // A check that's under way. It has one Evidence for each claim, in the plan's order.
-pub type Check { deck: Deck, evidence: List<Evidence>, risk: Risk }
+pub type Check { deck: Deck, evidence: List<Evidence>, risk: Risk, count_cost: F64 }
   claim @evidence.size >= 1
   claim every one in @evidence {
     one.target.records == @deck.size and one.findings.size == @deck.drawn.size
@@ -101,6 +118,7 @@ pub fn Check.new(plan: Plan) -> Check fails PlanError {
   if records == 0 { fail :record_count }
   if plan.claims.is_empty() { fail :no_claims }
   risk = Risk.of(plan.risk) else fail :bad_risk
+  if not (0.0 < plan.count_cost <= 1.0) { fail :bad_count_cost }
 
   // A seed that was left blank would give an order that anyone could have known in advance.
   if plan.seed.is_blank() { fail :no_seed }
@@ -111,7 +129,7 @@ pub fn Check.new(plan: Plan) -> Check fails PlanError {
     all.push(Evidence(target, risk))
   }
 
-  Check { deck: Deck(records, plan.seed), evidence: all, risk }
+  Check { deck: Deck(records, plan.seed), evidence: all, risk, count_cost: plan.count_cost }
 }
 
 // Draws the next `count` records, or all that are left if there are fewer, and returns their
@@ -223,6 +241,22 @@ pub fn Check.statuses(self) -> List<Status> {
     standing: one.standing(),
     score: one.score.value,
   })
+}
+
+pub fn Check.advice(self) -> Advice {
+  claim (result is :stop_confirmed) == @evidence.all(one => one.standing().is_confirmed())
+  claim (result is :keep_going | :count_everything) == @evidence.any(one => one.standing() is :open)
+
+  // Nobody is told to go on when there's nothing left to do.
+  claim if result is :keep_going | :count_everything {
+    @undrawn() > 0 or @evidence.any(one => one.findings.has(:awaited))
+  }
+
+  if @evidence.all(one => one.standing().is_confirmed()) { return :stop_confirmed }
+  if @evidence.all(one => one.standing() is not :open) { return :stop_unconfirmed }
+  should_count =
+    @evidence.any(one => one.standing() is :open and is_better_counted(one, @count_cost))
+  if should_count { :count_everything } else { :keep_going }
 }
 
 // Forecasts from the reported figures at first, and from the findings as they contradict those.

@@ -7,6 +7,10 @@ import ./shape { Shape }
 // The reported average is believed until the findings are this many standard errors from it.
 const errors_to_doubt = 2.5
 
+// Sampling isn't given up while the findings are within this many of a figure that would justify
+// it.
+const errors_to_give_up = 3.0
+
 // How many more findings are likely to be scored before an open claim is settled, either way.
 pub fn records_needed(evidence: Evidence) -> Size {
   require evidence.score.left >= 1
@@ -14,6 +18,29 @@ pub fn records_needed(evidence: Evidence) -> Size {
   claim 1 <= result <= evidence.score.left
 
   records_needed_if(evidence, likely_shape(evidence))
+}
+
+// Whether sampling would take at least this share of the records that are left, even with the
+// benefit of the doubt. A full count is costly, so a run of bad luck mustn't start one.
+pub fn is_better_counted(evidence: Evidence, count_cost: F64) -> Bool {
+  require evidence.score.left >= 1
+
+  limit = count_cost * F64(evidence.score.left)
+  F64(records_needed(evidence)) >= limit
+    and F64(records_needed_if(evidence, hopeful_shape(evidence))) >= limit
+}
+
+// As near to the report as the findings allow. If it gave no spread, the values vary no more than
+// those that have been seen.
+fn hopeful_shape(evidence: Evidence) -> Shape {
+  reach = evidence.sample.mean + errors_to_give_up * standard_error(evidence)
+  mean = min(Shape.reported(evidence.target).mean, reach)
+  if evidence.target.stated.spread is not none { return Shape { ..pooled_shape(evidence), mean } }
+
+  // Whole numbers have to vary a little, if their mean isn't one.
+  span = F64(evidence.target.span())
+  fraction = (mean * span).floor_mod(1.0)
+  Shape(mean, max(evidence.sample.variance(), fraction * (1.0 - fraction) / span.powi(2)))
 }
 
 // A close margin is lost in the noise of a small sample, so going by the findings alone would make

@@ -48,6 +48,10 @@ pub fn Sample.add(edit self, value: F64) {
   @squares += step * (value - @mean)
 }
 
+pub fn Sample.variance(self) -> F64 {
+  if @count == 0.0 { 0.0 } else { @squares / @count }
+}
+
 // The shape of this sample together with `count` values of another shape.
 pub fn Sample.pooled_with(self, other: Shape, count: F64) -> Shape {
   all = @count + count

@@ -112,6 +112,7 @@ test "any bounds, report and findings give a forecast" (
     status = check.statuses()[0]
     expect status.score.is_finite() and status.score >= 0.0
     expect (check.forecast().to_inspect > 0) == (status.standing is :open)
+    expect (check.advice() is :keep_going | :count_everything) == (status.standing is :open)
     expect check.forecast().to_inspect <= records - turn - 1
   }
 }

@@ -1,0 +1,78 @@
+import confident { Advice, Check, Claim, Plan }
+import ./samples { at_most_one_percent, check_of, fill, grams, inspect, race, vote }
+
+// Inspects records in fives for as long as that's advised, and returns the advice that ended it.
+fn follow(edit check: Check, value_of: fn(Int) -> Int) -> Advice {
+  while check.advice() is :keep_going { inspect(edit check, 5, value_of) }
+  check.advice()
+}
+
+test "a true result is confirmed from a small sample, despite runs of bad luck" {
+  for seed in 0..40 {
+    var check = check_of(race(57), 1_000_000, seed)
+    expect follow(edit check, record => vote(record, 57)) == :stop_confirmed
+    expect check.drawn().size < 3_000
+  }
+}
+
+test "a true claim is still confirmed if the report overstated it" {
+  var check = check_of(race(90), 1_000_000, each(0..5))
+  expect follow(edit check, record => vote(record, 60)) == :stop_confirmed
+}
+
+test "a wrong winner soon leads to a full count, which refutes the claim" {
+  var check = check_of(race(60), 5_000)
+  expect follow(edit check, record => vote(record, 40)) == :count_everything
+  expect check.drawn().size < 500
+
+  // A full count goes through the records as they're stored.
+  for record in check.draw(check.undrawn()).sorted() { check.report(record, [vote(record, 40)]) }
+  expect check.advice() == :stop_unconfirmed and check.statuses()[0].standing == :refuted
+}
+
+test "a reported tie, loss or sliver of a lead is counted from the start" {
+  stated = Claim.outnumbers("", each(5_000, 4_000, 5_001), 5_000, 10_001)
+  expect check_of(stated, 10_001).advice() == :count_everything
+}
+
+test "the cheaper a full count is, the sooner it's advised" {
+  plan = Plan { records: 10_000, claims: [race(52)], risk: 0.05, seed: "1" }
+  expect 2_000 < Check(plan).forecast().to_inspect < 5_000
+  expect Check(plan).advice() == :keep_going
+  expect Check(Plan { ..plan, count_cost: 0.2 }).advice() == :count_everything
+}
+
+test "leaving out the spread doesn't force a full count" {
+  var check = check_of(fill(none), 5_000)
+  expect check.forecast().to_inspect > 2_500
+  expect follow(edit check, grams) == :stop_confirmed and check.drawn().size < 1_000
+}
+
+test "a claim that a small sample can refute isn't sent to a full count" {
+  var check = check_of(at_most_one_percent(0.001), 5_000)
+  expect follow(edit check, record => Int(record % 2 == 0)) == :stop_unconfirmed
+  expect check.drawn().size < 200
+}
+
+test "the other claims are still checked after one has failed" {
+  never_faulty = Claim { ..at_most_one_percent(0.0), threshold: 0 }
+  var check =
+    Check(Plan { records: 9_000, claims: [never_faulty, race(90)], risk: 0.05, seed: "1" })
+  check.report(check.draw(1)[0], [1, 1])
+  expect check.advice() == :keep_going
+  for record in check.draw(10) { check.report(record, [0, 1]) }
+  expect check.advice() == :stop_unconfirmed
+  expect check.statuses().map(status => status.standing) == [:refuted, :confirmed_by_score]
+}
+
+test "a claim that its bounds settle needs no records" {
+  expect check_of(Claim { ..fill(none), threshold: 0 }, 100).advice() == :stop_confirmed
+  expect check_of(Claim { ..fill(none), threshold: 601 }, 100).advice() == :stop_unconfirmed
+}
+
+test "one record decides a check of one record" {
+  (value, advice) = each((1, Advice.stop_confirmed), (0, Advice.stop_unconfirmed))
+  var check = check_of(race(100), 1)
+  inspect(edit check, 1, _ => value)
+  expect check.advice() == advice
+}
