@@ -160,6 +160,12 @@ pub fn Check.report(edit self, record: Int, values: [Int]) fails FindingError {
 
   claim succeeds == (old self).can_accept(record, findings)
   claim if succeeds {
+    every at, one in @evidence {
+      one.target.stated.low <= values[at] <= one.target.stated.high
+    }
+  }
+
+  claim if succeeds {
     has_accepted(old self, self, record, findings)
   } else {
     identical(self, old self)
@@ -244,7 +250,8 @@ pub fn Check.statuses(self) -> List<Status> {
 }
 
 pub fn Check.advice(self) -> Advice {
-  claim (result is :stop_confirmed) == @evidence.all(one => one.standing().is_confirmed())
+  claim (result is :stop_confirmed)
+    == @evidence.all(one => one.standing() is :confirmed_by_score | :proved)
   claim (result is :keep_going | :count_everything) == @evidence.any(one => one.standing() is :open)
 
   // Nobody is told to go on when there's nothing left to do.

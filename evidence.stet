@@ -112,7 +112,10 @@ pub fn Evidence.standing(self) -> Standing {
 // starting with the drawn ones in draw order. It may give a missing record any value.
 pub proof fn settles_rightly(evidence: Evidence, truth: [Int]) {
   require truth.size == evidence.target.records
-  require every value in truth { evidence.target.allows(value) }
+  require every value in truth {
+    evidence.target.stated.low <= value <= evidence.target.stated.high
+  }
+
   require every turn, finding in evidence.findings {
     if finding is :value(value) { truth[turn] == value }
   }
