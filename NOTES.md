@@ -12,3 +12,13 @@
 5. The order in which findings come back makes no difference: they're scored in draw order, each once.
 6. A missing record counts as the worst possible value, so losing one never helps a claim.
 7. A finding that's refused changes nothing, and one that's accepted is never replaced.
+
+## Other rules that a user would notice
+- A score waits for findings that were drawn earlier, but settling a claim outright uses every finding that has come back.
+- A score stops changing once it reaches 1 / risk. Later findings can still make that claim `:proved`, `:refuted` or `:too_many_missing`, and a refuted claim isn't confirmed.
+- If one claim fails, the others are still checked. The advice is to stop only when none is open.
+- A missing record that turns up can't be reported again. To correct any finding, repeat the check from its plan.
+- A claim that its own reported figure doesn't support, such as a reported tie, is accepted. It's usually sent straight to a full count.
+- A full count is only advised if it's the less work even on a hopeful reading of the findings. That advice isn't binding, and later findings can change it.
+- The forecast believes the reported average until the scored findings are 2.5 standard errors from it. It's for the one open claim that needs the most work.
+- A plan is refused if it has no records or over 2^56, no claims, a blank seed, or a claim whose `low` isn't less than its `high`.

@@ -249,6 +249,8 @@ pub fn Check.statuses(self) -> List<Status> {
   })
 }
 
+// Says whether to stop, go on or count everything. It can be asked at any time, as often as you
+// like.
 pub fn Check.advice(self) -> Advice {
   claim (result is :stop_confirmed)
     == @evidence.all(one => one.standing() is :confirmed_by_score | :proved)

@@ -103,6 +103,18 @@ test "a lucky score gives way to records that refute the claim" {
   expect standings(check) == [:refuted, :proved]
 }
 
+test "a check is picked up again from its plan and its findings" {
+  var first = Check(plan_for(1000))
+  batch = first.draw(5) + first.draw(4)
+  for record in batch[..8] { first.report(record, [record % 2, 0]) }
+
+  var again = Check(plan_for(1000))
+  _ = again.draw(9)
+  for record in batch[..8].sorted() { again.report(record, [record % 2, 0]) }
+  expect again.statuses() == first.statuses() and again.forecast() == first.forecast()
+  expect again.awaited() == [batch[8]] and again.draw(3) == first.draw(3)
+}
+
 test "errors say what to mend" {
   expect "{PlanError.bad_claim("fill", :bounds)}"
     == `in the claim "fill", low must be less than high`
