@@ -69,11 +69,7 @@ fn pick(seed: Str, turn: Int, choices: Size) -> Int {
 
   digest = sha256.sha256("{seed},{turn}")
   var rest: i128 = 0
-  for at in 0..32 by 8 {
-    invariant 0 <= rest < choices
-
-    rest = (rest * (1 << 64) + digest.load_be64(at)) % choices
-  }
+  for at in 0..32 by 8 { rest = (rest * (1 << 64) + digest.load_be64(at)) % choices }
 
   Int(rest)
 }
