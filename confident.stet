@@ -237,7 +237,12 @@ pub fn Check.awaited(self) -> List<Int> {
 // How each claim stands, in the plan's order.
 pub fn Check.statuses(self) -> List<Status> {
   claim result.size == @evidence.size
-  claim every at, status in result { status.standing == @evidence[at].standing() }
+  claim every at, status in result {
+    status.name == @evidence[at].target.stated.name
+      and status.standing == @evidence[at].standing()
+      and identical(status.score, @evidence[at].score.value)
+  }
+
   claim every status in result {
     if status.standing is :confirmed_by_score { status.score >= 1.0 / @risk }
   }

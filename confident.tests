@@ -103,6 +103,19 @@ test "a lucky score gives way to records that refute the claim" {
   expect standings(check) == [:refuted, :proved]
 }
 
+test "each status has its own claim's name, standing and score" {
+  plan = plan_for(1000)
+  var both = Check(plan)
+  var ada = Check(Plan { ..plan, claims: [plan.claims[0]] })
+  var faults = Check(Plan { ..plan, claims: [plan.claims[1]] })
+  for record in both.draw(20) { both.report(record, [1, 3]) }
+  for record in ada.draw(20) { ada.report(record, [1]) }
+  for record in faults.draw(20) { faults.report(record, [3]) }
+  expect both.statuses().map(status => status.name) == ["Ada wins", "few faults"]
+  expect standings(both) == [:confirmed_by_score, :open]
+  expect both.statuses() == ada.statuses() + faults.statuses()
+}
+
 test "a check is picked up again from its plan and its findings" {
   var first = Check(plan_for(1000))
   batch = first.draw(5) + first.draw(4)
