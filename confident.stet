@@ -97,22 +97,26 @@ pub data Forecast {
 }
 
 // A check that's under way. It has one Evidence for each claim, in the plan's order.
-pub type Check { deck: Deck, evidence: List<Evidence>, risk: Risk, count_cost: F64 }
-  claim @evidence.size >= 1
+pub type Check {
+  plan: ProofOnly<Plan>,
+  deck: Deck,
+  evidence: List<Evidence>,
+  risk: Risk,
+  count_cost: F64,
+}
+  // A check keeps to the whole of the plan that it started with.
+  claim every method { identical(@plan, old @plan) }
+  claim @deck.size == @plan.records and @deck.seed == @plan.seed
+  claim identical(@risk, @plan.risk) and identical(@count_cost, @plan.count_cost)
+  claim @evidence.size == @plan.claims.size and @evidence.size >= 1
+  claim every at, one in @evidence { identical(one.target.stated, @plan.claims[at]) }
   claim every one in @evidence {
     one.target.records == @deck.size and one.findings.size == @deck.drawn.size
   }
   claim every one in @evidence { one.score.goal == 1.0 / @risk }
 
 pub fn Check.new(plan: Plan) -> Check fails PlanError {
-  claim if succeeds {
-    result.deck.size == plan.records and result.risk == plan.risk and result.drawn().is_empty()
-  }
-
-  claim if succeeds {
-    result.evidence.size == plan.claims.size
-      and every at, stated in plan.claims { identical(result.evidence[at].target.stated, stated) }
-  }
+  claim if succeeds { identical(result.plan, plan) and result.drawn().is_empty() }
 
   records = Size.of(plan.records) else fail :record_count
   if records == 0 { fail :record_count }
@@ -129,7 +133,13 @@ pub fn Check.new(plan: Plan) -> Check fails PlanError {
     all.push(Evidence(target, risk))
   }
 
-  Check { deck: Deck(records, plan.seed), evidence: all, risk, count_cost: plan.count_cost }
+  Check {
+    plan: proof_only(plan),
+    deck: Deck(records, plan.seed),
+    evidence: all,
+    risk,
+    count_cost: plan.count_cost,
+  }
 }
 
 // Draws the next `count` records, or all that are left if there are fewer, and returns their
@@ -238,7 +248,7 @@ pub fn Check.awaited(self) -> List<Int> {
 pub fn Check.statuses(self) -> List<Status> {
   claim result.size == @evidence.size
   claim every at, status in result {
-    status.name == @evidence[at].target.stated.name
+    status.name == @plan.claims[at].name
       and status.standing == @evidence[at].standing()
       and identical(status.score, @evidence[at].score.value)
   }

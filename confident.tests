@@ -40,6 +40,13 @@ test "batches don't change the order, and stop at the last record" {
   expect split.draw(5) == order[9..] and split.draw(1).is_empty() and split.drawn() == order
 }
 
+// This order was worked out from README.md's recipe, with Python's hashlib.
+test "the draws come from the whole seed, just as it was given" {
+  seed = " Würfel: " + "1 2 3 4 5 6 ".repeat(100) + "\n"
+  var check = Check(Plan { ..plan_for(1_000_000), seed })
+  expect check.draw(4) == [93_796, 229_241, 659_723, 5_968]
+}
+
 test "records are awaited until they're reported" {
   var check = Check(plan_for(10))
   batch = check.draw(4)

@@ -6,7 +6,7 @@
 import sha256
 
 pub type Deck {
-  seed: Text,
+  pub readonly seed: Text,
   pub readonly size: Size,
   // The records that have been drawn, in order. They fill the first places of the shuffle.
   pub readonly drawn: List<Int>,
@@ -14,6 +14,8 @@ pub type Deck {
   turns: Map<Int, Int>,
   // The later places that no longer hold the record of their own number.
   moved: Map<Int, Int>,
+  // The hash that decided each draw.
+  pub readonly hashes: ProofOnly<List<[u8; 32]>>,
 }
   claim @drawn.size <= @size
   // No record is drawn twice, and none is made up.
@@ -26,26 +28,45 @@ pub type Deck {
   claim every place in @drawn.size..@size {
     every other in @drawn.size..place { record_at(@moved, other) != record_at(@moved, place) }
   }
+  // The draws follow the recipe in README.md, from the whole seed.
+  claim @hashes.size == @drawn.size
+  claim every turn, hash in @hashes { hash == sha256.sha256_of("{@seed},{turn}") }
+  claim every turn, record in @drawn { record == shuffled(@size, @hashes, turn) }
+  claim every place in @drawn.size..@size {
+    record_at(@moved, place) == shuffled(@size, @hashes, place)
+  }
+
+// The record that's at a place, after one step of a plain shuffle for each hash.
+pub spec fn shuffled(size: Int, hashes: [[u8; 32]], place: Int) -> Int {
+  if not (0 < hashes.size <= size) { return place }
+  turn = hashes.size - 1
+  other = turn + big_endian(hashes[turn]) % (size - turn)
+  came_from = if place == turn { other } else if place == other { turn } else { place }
+  shuffled(size, hashes[..turn], came_from)
+}
 
 pub fn Deck.new(size: Size, seed: Str) -> Deck {
-  claim result.size == size and result.drawn.is_empty()
+  claim result.size == size and result.seed == seed and result.drawn.is_empty()
 
-  Deck { seed, size, drawn: [], turns: Map(), moved: Map() }
+  Deck { seed, size, drawn: [], turns: Map(), moved: Map(), hashes: proof_only([]) }
 }
 
 pub fn Deck.draw(edit self) -> Int {
   require @drawn.size < @size
 
   claim 0 <= result < @size and not (old @drawn).has(result)
-  claim @drawn == old @drawn + [result] and @size == old @size
+  claim @drawn == old @drawn + [result] and @size == old @size and @seed == old @seed
 
+  // Published checks are repeated from their seeds, so the recipe must never change.
   turn = @drawn.size
-  place = turn + pick(@seed, turn, @size - turn)
+  hash = sha256.sha256("{@seed},{turn}")
+  place = turn + pick(hash, @size - turn)
   record = record_at(@moved, place)
   @moved[place] = record_at(@moved, turn)
   _ = @moved.swap_remove(turn)
   @turns[record] = turn
   @drawn.push(record)
+  @hashes = proof_only(@hashes + [hash])
   record
 }
 
@@ -59,17 +80,39 @@ pub fn Deck.turn_of(self, record: Int) -> Int? {
 
 fn record_at(moved: Map<Int, Int>, place: Int) -> Int { moved.get(place) else place }
 
-// Returns the SHA-256 of "seed,turn", as a big-endian number, modulo `choices`. All 256 bits are
-// used, so that no choice is measurably likelier than another. Published checks are repeated from
-// their seeds, so this must never change.
-fn pick(seed: Str, turn: Int, choices: Size) -> Int {
+// All 256 bits are used, so that no choice is measurably likelier than another.
+fn pick(hash: [u8; 32], choices: Size) -> Int {
   require choices >= 1
 
-  claim 0 <= result < choices
+  claim 0 <= result < choices and result == big_endian(hash) % choices
 
-  digest = sha256.sha256("{seed},{turn}")
   var rest: i128 = 0
-  for at in 0..32 by 8 { rest = (rest * (1 << 64) + digest.load_be64(at)) % choices }
+  for word in 0..4 {
+    invariant rest == big_endian(hash[..8 * word]) % choices
+
+    at = 8 * word
+    proof loads_64(hash, at)
+    proof big_endian_join(hash[..at], hash[at..at + 8])
+    prove hash[..at] + hash[at..at + 8] == hash[..at + 8]
+    proof carry_remainder(big_endian(hash[..at]), hash.load_be64(at), choices)
+    rest = (rest * (1 << 64) + hash.load_be64(at)) % choices
+  }
 
   Int(rest)
+}
+
+// A step of long division only needs the remainder of the step before.
+proof fn carry_remainder(high: Int, low: Int, divisor: Int) {
+  require high >= 0, low >= 0, divisor >= 1
+
+  spec carried = high % divisor * (1 << 64) + low
+
+  claim (high * (1 << 64) + low) % divisor == carried % divisor
+
+  division_is_unique(
+    high * (1 << 64) + low,
+    divisor,
+    high / divisor * (1 << 64) + carried / divisor,
+    carried % divisor,
+  )
 }
