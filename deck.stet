@@ -70,6 +70,33 @@ pub fn Deck.draw(edit self) -> Int {
   record
 }
 
+// The next hash has as many remainders as there are records left, and each of those records is
+// drawn by exactly one of them. So if the remainders are equally likely, the records are too.
+pub proof fn each_record_has_one_chance(deck: Deck, record: Int) {
+  require 0 <= record < deck.size, not deck.drawn.has(record)
+
+  spec turn = deck.drawn.size
+  spec remainder = place_of(deck.size, deck.hashes, record) - turn
+
+  claim 0 <= remainder < deck.size - turn
+  claim every hash: [u8; 32] {
+    (shuffled(deck.size, deck.hashes + [hash], turn) == record)
+      == (big_endian(hash) % (deck.size - turn) == remainder)
+  }
+}
+
+// Where `shuffled` has put a record.
+spec fn place_of(size: Int, hashes: [[u8; 32]], record: Int) -> Int {
+  claim shuffled(size, hashes, result) == record
+  claim if 0 <= record < size { 0 <= result < size }
+
+  if not (0 < hashes.size <= size) { return record }
+  turn = hashes.size - 1
+  other = turn + big_endian(hashes[turn]) % (size - turn)
+  place = place_of(size, hashes[..turn], record)
+  if place == turn { other } else if place == other { turn } else { place }
+}
+
 // Returns how many records were drawn before this one, or none if it hasn't been drawn.
 pub fn Deck.turn_of(self, record: Int) -> Int? {
   claim (result is not none) == @drawn.has(record)
