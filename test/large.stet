@@ -6,12 +6,12 @@ fn start(records: Int, stated: Claim, seed: Int) -> Check {
   Check(Plan { records, claims: [stated], risk: 0.05, seed: "{seed}" })
 }
 
-// Samples to the bitter end, with real draws, and counts the runs that are ever confirmed.
+// Samples up to 1,000 records, with real draws, and counts the runs that are ever confirmed.
 fn false_confirmations(records: Int, stated: Claim, value_of: fn(Int) -> Int) -> Int {
   var confirmed = 0
   for seed in 0..2_000 {
     var check = start(records, stated, seed)
-    while check.statuses()[0].standing is :open {
+    while check.statuses()[0].standing is :open and check.drawn().size < 1_000 {
       record = check.draw(1)[0]
       check.report(record, [value_of(record)])
     }
@@ -72,6 +72,17 @@ fn main() {
   } else {
     0
   }))
+
+  widest = Int.max_value()
+  wide_tie = Claim { ..tie, low: -widest, high: widest, reported: 0.2 * F64(widest), spread: none }
+  check_risk(
+    "a tie of the widest values among 2^56 records",
+    false_confirmations(1 << 56, wide_tie, record => if record % 2 == 0 {
+      widest
+    } else {
+      -widest
+    }),
+  )
 
   count_everything(2_000_001)
   sample_the_most_records()

@@ -14,15 +14,16 @@ fn Record.is_lost(self) -> Bool { @luck % 8 == 7 }
 type Quarters = Int where -4 <= it <= 8
 data Statement { average: Comparison, threshold: Quarters, reported: Quarters }
 
-fn start(statement: Statement, records: Int, risk: F64) -> Check {
+// Values go from -1 to 2 of the unit.
+fn start(statement: Statement, records: Int, risk: F64, unit: Int = 1) -> Check {
   stated = Claim {
     name: "",
-    low: -1,
-    high: 2,
+    low: -unit,
+    high: 2 * unit,
     average: statement.average,
-    threshold: statement.threshold,
+    threshold: statement.threshold * unit,
     per: 4,
-    reported: F64(statement.reported) / 4.0,
+    reported: F64(statement.reported) / 4.0 * F64(unit),
   }
 
   Check(Plan { records, claims: [stated], risk, seed: "dice" })
@@ -120,8 +121,8 @@ test "a missing record scores as the worst value, and never helps" (
 }
 
 // The exact chance that the claim is ever confirmed, over every order of the undrawn records.
-// counts[i] of those have the value i - 1.
-fn chance_of_confirming(take check: Check, counts: [Int]) -> F64 {
+// counts[i] of those have the value i - 1, in units.
+fn chance_of_confirming(take check: Check, counts: [Int], unit: Int = 1) -> F64 {
   standing = check.statuses()[0].standing
   if standing is not :open {
     return if standing.is_confirmed() { 1.0 } else { 0.0 }
@@ -132,9 +133,9 @@ fn chance_of_confirming(take check: Check, counts: [Int]) -> F64 {
   for at, count in counts {
     if count == 0 { continue }
     var next = copy check, rest = copy counts
-    next.report(number, [at - 1])
+    next.report(number, [(at - 1) * unit])
     rest[at] -= 1
-    chance += F64(count) / F64(counts.sum()) * chance_of_confirming(next, rest)
+    chance += F64(count) / F64(counts.sum()) * chance_of_confirming(next, rest, unit)
   }
 
   chance
@@ -157,7 +158,40 @@ test "over every draw order, a claim that's only just false is confirmed within 
 // A score that hardly moved would pass the last test too. These orders were counted separately, in
 // exact fractions. They use half of the risk, since so few records make the score overshoot its
 // goal.
-test "bold bets on a tie win in 114 of its 924 orders" {
-  check = start(Statement { average: :above, threshold: 2, reported: 6 }, 12, 0.25)
-  expect chance_of_confirming(check, [6, 0, 0, 6]).is_near(114.0 / 924.0, 1e-12)
+test "bold bets on a tie win in 114 of its 924 orders, however wide the values are" {
+  unit = each(1, 1 << 31, (1 << 53) + 1, widest_unit)
+  check = start(Statement { average: :above, threshold: 2, reported: 6 }, 12, 0.25, unit)
+  expect chance_of_confirming(check, [6, 0, 0, 6], unit).is_near(114.0 / 924.0, 1e-12)
+}
+
+const widest_unit = Int.max_value() / 2
+
+test "bets on a claim that's only just false are fair, for any width and number of records" {
+  (average, threshold, reported, mix) = each(
+    (Comparison.above, 2, 6, [6, 0, 0, 6]),
+    (Comparison.above, 0, 1, [4, 2, 2, 1]),
+    (Comparison.below, 0, -3, [8, 0, 0, 4]),
+  )
+
+  unit = each(1, 1 << 31, (1 << 53) + 1, widest_unit)
+  copies = each(20, 1 << 31, (1 << 56) / mix.sum())
+  var counts = mix.map(count => count * copies)
+  var check = start(Statement { average, threshold, reported }, counts.sum(), 1e-30, unit)
+  for turn, number in check.draw(20) {
+    var expected = 0.0
+    for at, count in counts {
+      var next = copy check
+      next.report(number, [(at - 1) * unit])
+      expected += F64(count) / F64(counts.sum()) * next.statuses()[0].score
+    }
+
+    before = check.statuses()[0].score
+    expect (expected / before).is_near(1.0, 1e-12)
+
+    // The findings are the least and the greatest value, and each of them moves the score.
+    at = if turn % 3 == 0 { 0 } else { 3 }
+    check.report(number, [(at - 1) * unit])
+    counts[at] -= 1
+    expect check.statuses()[0].score != before
+  }
 }
