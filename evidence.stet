@@ -108,17 +108,20 @@ pub fn Evidence.standing(self) -> Standing {
   if @score.has_crossed() { :confirmed_by_score } else { :open }
 }
 
-// What's settled outright is right. `truth` is any values that the records could really have,
-// starting with the drawn ones in draw order. It may give a missing record any value.
-pub proof fn settles_rightly(evidence: Evidence, truth: [Int]) {
-  require truth.size == evidence.target.records
-  require every value in truth {
-    evidence.target.stated.low <= value <= evidence.target.stated.high
-  }
+// Whether the records could really have these values, starting with the drawn ones in draw order. A
+// missing record may have any value.
+pub spec fn could_be(evidence: Evidence, truth: [Int]) -> Bool {
+  stated = evidence.target.stated
+  truth.size == evidence.target.records
+    and (every value in truth { stated.low <= value <= stated.high })
+    and every turn, finding in evidence.findings {
+      if finding is :value(value) { truth[turn] == value }
+    }
+}
 
-  require every turn, finding in evidence.findings {
-    if finding is :value(value) { truth[turn] == value }
-  }
+// What's settled outright is right.
+pub proof fn settles_rightly(evidence: Evidence, truth: [Int]) {
+  require could_be(evidence, truth)
 
   spec is_true = claims.is_true(evidence.target.stated, truth.sum(), truth.size)
 
@@ -127,6 +130,25 @@ pub proof fn settles_rightly(evidence: Evidence, truth: [Int]) {
 
   claims.points_decide(evidence.target, truth)
   findings_bound_truth(evidence.target, evidence.findings, truth)
+}
+
+// The odds never favor a false claim: the records that haven't been scored, one of which is next,
+// really do hold no more than the slack.
+pub proof fn odds_are_fair(evidence: Evidence, truth: [Int]) {
+  require could_be(evidence, truth)
+  require not claims.is_true(evidence.target.stated, truth.sum(), truth.size)
+
+  spec rest = truth[evidence.scored..]
+
+  claim rest.size == evidence.score.left
+  claim rest.sum(value => evidence.target.points(value)) <= evidence.score.slack
+
+  claims.points_decide(evidence.target, truth)
+  findings_bound_truth(
+    evidence.target,
+    evidence.findings[..evidence.scored],
+    truth[..evidence.scored],
+  )
 }
 
 // The true points are at least those that were seen, and at most a span more for each unseen value.

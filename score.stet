@@ -31,6 +31,43 @@ pub type Score {
   pub readonly slack: i128,
   // The points of each record that has been scored, in order.
   pub readonly history: ProofOnly<List<i128>>,
+  pub readonly start: ProofOnly<Bettor>,
+}
+  // The score is what the bets below make of the history, and depends on nothing else.
+  claim identical(@bettor(), after_bets(@start, @goal, @history))
+
+// A plain model of a Score, whose whole numbers can't overflow.
+pub spec data Bettor { purses: List<Purse>, value: F64, left: Int, slack: Int }
+
+pub spec fn Score.bettor(self) -> Bettor {
+  Bettor { purses: @purses, value: @value, left: @left, slack: @slack }
+}
+
+pub spec fn after_bets(start: Bettor, goal: F64, history: [i128]) -> Bettor {
+  last = history.last() else return start
+  after_bet(after_bets(start, goal, history[..history.size - 1]), goal, last)
+}
+
+// If the claim is false, the records that are left average at most slack / left points. So a stake
+// that's paid back in proportion to that isn't expected to gain.
+pub spec fn after_bet(before: Bettor, goal: F64, points: i128) -> Bettor {
+  next = Bettor { ..before, left: before.left - 1, slack: before.slack - points }
+  if before.slack <= 0 or before.value >= goal { return next }
+
+  // These always fit, as a Score's do, but only a number that fits has a float.
+  if not (0 <= before.left <= Int.max_value() and before.slack <= i128.max_value()) { return next }
+  pays = F64(points) * F64(Int(before.left)) / F64(i128(before.slack))
+  purses = before.purses.map(purse => Purse {
+    stake: purse.stake,
+    money: purse.money * (1.0 - purse.stake + purse.stake * pays),
+  })
+
+  Bettor { ..next, purses, value: worth(purses) }
+}
+
+pub spec fn worth(purses: [Purse]) -> F64 {
+  last = purses.last() else return 0.0
+  worth(purses[..purses.size - 1]) + last.money
 }
 
 pub fn Score.new(target: Target, risk: Risk) -> Score {
@@ -39,13 +76,16 @@ pub fn Score.new(target: Target, risk: Risk) -> Score {
 
   slack = target.needed - 1
   even = F64(slack) / F64(target.span() * target.records)
+  purses = opening_purses(Shape.reported(target), even, target.records)
+  spec start = Bettor { purses, value: 1.0, left: target.records, slack }
   Score {
-    purses: opening_purses(Shape.reported(target), even, target.records),
+    purses,
     value: 1.0,
     goal: 1.0 / risk,
     left: target.records,
     slack,
     history: proof_only([]),
+    start: proof_only(start),
   }
 }
 
@@ -63,12 +103,26 @@ pub fn Score.add(edit self, points: i128) {
   if @slack > 0 and not @has_crossed() {
     payout = F64(points) * F64(@left) / F64(@slack)
     for edit purse in @purses { purse.money *= purse.growth(payout) }
-    @value = @purses.sum(purse => purse.money)
+    prove identical(@purses, after_bet((old self).bettor(), @goal, points).purses)
+    @value = total(@purses)
   }
 
   @left -= 1
   @slack -= points
   @history = proof_only(@history + [points])
+}
+
+fn total(purses: [Purse]) -> F64 {
+  claim identical(result, worth(purses))
+
+  var sum = 0.0
+  for at, purse in purses {
+    invariant identical(sum, worth(purses[..at]))
+
+    sum += purse.money
+  }
+
+  sum
 }
 
 // What the purse's money is multiplied by, if each unit that's staked pays this much back.
