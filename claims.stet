@@ -67,6 +67,9 @@ pub spec fn is_true(stated: Claim, total: Int, records: Int) -> Bool {
   }
 }
 
+// No total is further from 0, as there are at most 2^56 records, and values are under 2^64 apart.
+pub const most_points: i128 = 1 << 121
+
 // A claim about a given number of records, put in the one form that the rest of the package uses.
 // A value earns a point for each step that it is from the worst one, so more is always better, and
 // the claim is true if all the records together earn the `needed` points.
@@ -77,6 +80,7 @@ pub type Target {
 }
   claim @stated.low < @stated.high and @stated.per >= 1
   claim @needed == points_needed(@stated, @records)
+  claim -most_points <= @needed <= most_points
 
 pub fn Target.new(stated: Claim, records: Size) -> Target fails Flaw {
   claim if succeeds {

@@ -3,6 +3,9 @@
 
 pub module
 
+// A check holds hours of work by hand, so no plan, finding or order of calls may crash it.
+must not panic
+
 import ./claims { Target }
 import ./deck { Deck }
 import ./evidence { Evidence, Finding }
@@ -116,6 +119,7 @@ pub type Check {
   claim every one in @evidence { one.score.goal == 1.0 / @risk }
 
 pub fn Check.new(plan: Plan) -> Check fails PlanError {
+  claim terminates
   claim if succeeds { identical(result.plan, plan) and result.drawn().is_empty() }
 
   records = Size.of(plan.records) else fail :record_count
@@ -145,6 +149,7 @@ pub fn Check.new(plan: Plan) -> Check fails PlanError {
 // Draws the next `count` records, or all that are left if there are fewer, and returns their
 // numbers. The order is the same however the draws are split into batches.
 pub fn Check.draw(edit self, count: Size) -> List<Int> {
+  claim terminates
   claim result.size == min(count, (old self).undrawn())
   claim @drawn() == (old self).drawn() + result
   claim identical(@risk, old @risk) and @evidence.size == old @evidence.size
@@ -168,6 +173,7 @@ pub fn Check.draw(edit self, count: Size) -> List<Int> {
 pub fn Check.report(edit self, record: Int, values: [Int]) fails FindingError {
   spec findings = values.map(value => Finding.value(value))
 
+  claim terminates
   claim succeeds == (old self).can_accept(record, findings)
   claim if succeeds {
     every at, one in @evidence {
@@ -193,6 +199,7 @@ pub fn Check.report(edit self, record: Int, values: [Int]) fails FindingError {
 pub fn Check.report_missing(edit self, record: Int) fails FindingError {
   spec findings = (old @evidence).map(_ => Finding.missing)
 
+  claim terminates
   claim succeeds == (old self).can_accept(record, findings)
   claim if succeeds {
     has_accepted(old self, self, record, findings)
@@ -205,7 +212,7 @@ pub fn Check.report_missing(edit self, record: Int) fails FindingError {
 
 fn Check.accept(edit self, record: Int, findings: [Finding]) fails FindingError {
   require findings.size == @evidence.size
-  require every at, one in @evidence {
+  proved require every at, one in @evidence {
     findings[at] is not :awaited and evidence.is_allowed(one.target, findings[at])
   }
 
@@ -236,6 +243,8 @@ pub fn Check.undrawn(self) -> Size { @deck.size - @deck.drawn.size }
 
 // The records that have been drawn but not reported, in draw order.
 pub fn Check.awaited(self) -> List<Int> {
+  claim terminates
+
   var records = List<Int>()
   for turn, finding in @evidence[0].findings {
     if finding is :awaited { records.push(@deck.drawn[turn]) }
@@ -246,6 +255,7 @@ pub fn Check.awaited(self) -> List<Int> {
 
 // How each claim stands, in the plan's order.
 pub fn Check.statuses(self) -> List<Status> {
+  claim terminates
   claim result.size == @evidence.size
   claim every at, status in result {
     status.name == @plan.claims[at].name
@@ -267,6 +277,7 @@ pub fn Check.statuses(self) -> List<Status> {
 // Says whether to stop, go on or count everything. It can be asked at any time, as often as you
 // like.
 pub fn Check.advice(self) -> Advice {
+  claim terminates
   claim (result is :stop_confirmed)
     == @evidence.all(one => one.standing() is :confirmed_by_score | :proved)
   claim (result is :keep_going | :count_everything) == @evidence.any(one => one.standing() is :open)
@@ -286,6 +297,7 @@ pub fn Check.advice(self) -> Advice {
 // Forecasts from the reported figures at first, and from the findings as they contradict those.
 // It's a typical amount and not a limit: luck can easily halve it or double it.
 pub fn Check.forecast(self) -> Forecast {
+  claim terminates
   claim result.to_draw <= @undrawn() and result.to_draw <= result.to_inspect
   claim (result.to_inspect == 0) == @evidence.all(one => one.standing() is not :open)
 
@@ -297,6 +309,9 @@ pub fn Check.forecast(self) -> Forecast {
     end = one.scored + records_needed(one)
     to_draw = max(end - one.findings.size, 0)
     awaited = one.findings[one.scored..end - to_draw].count(finding => finding is :awaited)
+
+    // The next finding to be scored is either awaited or not yet drawn.
+    prove awaited + to_draw >= 1
     if awaited + to_draw > most.to_inspect {
       most = Forecast { to_inspect: awaited + to_draw, to_draw }
     }

@@ -38,6 +38,7 @@ pub type Evidence {
   claim @inspected == @findings.count(finding => finding is not :awaited)
   claim @missing == @findings.count(finding => finding is :missing)
   claim @points == @findings.sum(finding => earned(@target, finding))
+  claim 0 <= @points <= @inspected * (1 << 64)
   // Findings are scored in draw order, each once, up to the first that hasn't come back.
   claim @scored <= @findings.size and every turn in 0..@scored { @findings[turn] is not :awaited }
   claim @scored == @findings.size or @findings[@scored] is :awaited

@@ -104,7 +104,7 @@ fn records_needed_if(evidence: Evidence, whole: Shape) -> Size {
 }
 
 fn records_to_settle_outright(score: Score, span: i128, mean: F64) -> Size {
-  require score.left >= 1
+  require score.left >= 1, 0 < span < 1 << 64
 
   claim 1 <= result <= score.left
 

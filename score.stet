@@ -8,7 +8,7 @@
 // How much to stake depends on the true margin, which nobody knows. So the money is split among
 // purses that each stake their own fixed share, and the best of them soon holds most of it.
 
-import ./claims { Target }
+import ./claims { Target, most_points }
 import ./shape { Shape }
 
 // The share of the money that starts in the purse that suits the reported figure.
@@ -16,6 +16,10 @@ const trust_in_report = 0.75
 
 // Every purse keeps something back, or one worst value would empty it for good.
 const boldest_stake = 31.0 / 32.0
+
+// The longest ladder that any claim needs. One point of slack, among 2^56 of the widest values,
+// takes odds from 2^4 down to 2^-88.
+const most_stakes = 93
 
 pub type Risk = F64 where 0.0 < it < 1.0 and (1.0 / it).is_finite()
 
@@ -33,6 +37,7 @@ pub type Score {
   pub readonly history: ProofOnly<List<i128>>,
   pub readonly start: ProofOnly<Bettor>,
 }
+  claim @left * (1 << 64) - 2 * most_points <= @slack < most_points
   // The score is what the bets below make of the history, and depends on nothing else.
   claim identical(@bettor(), after_bets(@start, @goal, @history))
 
@@ -93,7 +98,7 @@ pub fn Score.has_crossed(self) -> Bool { @value >= @goal }
 
 // Settles the bets on the next record, which has earned these points.
 pub fn Score.add(edit self, points: i128) {
-  require @left >= 1, points >= 0
+  require @left >= 1, 0 <= points < 1 << 64
 
   claim @history == old @history + [points] and identical(@goal, old @goal)
   claim @left == old @left - 1 and @slack == old @slack - points
@@ -147,9 +152,11 @@ fn opening_purses(reported: Shape, even: F64, records: Size) -> List<Purse> {
 // would be too timid to get anywhere before the records ran out.
 fn ladder(even: F64, records: Size) -> List<F64> {
   var stakes = List<F64>(), odds = 16.0
-  loop {
+  for _ in 0..most_stakes {
     stakes.push(odds / (1.0 + odds))
     odds /= 2.0
-    if not (0.0 < even <= odds * odds * F64(records) * (1.0 - even)) { return stakes }
+    if not (0.0 < even <= odds * odds * F64(records) * (1.0 - even)) { break }
   }
+
+  stakes
 }

@@ -31,6 +31,15 @@ test "a score that has crossed stays there" {
   expect crossed.has_crossed() and after(crossed, List.filled(100, 0)).value == crossed.value
 }
 
+test "the longest ladder ends because its stakes are too timid, and isn't cut short" {
+  records = 1 << 56
+  even = 1.0 / (F64(u64.max_value()) * F64(records))
+  stakes = ladder(even, records)
+  last = stakes[stakes.size - 1]
+  expect stakes.size == most_stakes
+  expect (last / 2.0).powi(2) * F64(records) < even <= last.powi(2) * F64(records)
+}
+
 type Share = Int where 0 <= it <= 100
 
 // The risk limit needs this of the purses, whatever the claim and the report.
