@@ -115,15 +115,23 @@ pub proof fn points_decide(target: Target, values: [Int]) {
     == (values.sum(value => target.points(value)) >= target.needed)
 
   points_add_up(target, values)
+  total_decides(target, values.sum())
+}
+
+// The same, for any total of the values.
+pub proof fn total_decides(target: Target, total: Int) {
+  claim is_true(target.stated, total, target.records)
+    == (points_of(target.stated, total, target.records) >= target.needed)
+}
+
+// The points that this many records earn, if their values add up to `total`.
+pub spec fn points_of(stated: Claim, total: Int, records: Int) -> Int {
+  if wants_high(stated) { total - stated.low * records } else { stated.high * records - total }
 }
 
 proof fn points_add_up(target: Target, values: [Int]) {
   claim values.sum(value => target.points(value))
-    == if wants_high(target.stated) {
-      values.sum() - target.stated.low * values.size
-    } else {
-      target.stated.high * values.size - values.sum()
-    }
+    == points_of(target.stated, values.sum(), values.size)
 
   if values.size > 0 { points_add_up(target, values[..values.size - 1]) }
 }

@@ -133,6 +133,72 @@ pub proof fn settles_rightly(evidence: Evidence, truth: [Int]) {
   findings_bound_truth(evidence.target, evidence.findings, truth)
 }
 
+// A claim is settled as soon as it can be. It's proved if it holds with the worst value in place of
+// every unseen one, and refuted if it fails with the best. It has too many missing if it takes a
+// missing record to save it.
+pub proof fn settles_promptly(evidence: Evidence) {
+  spec stated = evidence.target.stated
+  spec wants_high = stated.average is :above | :at_least
+  spec best = if wants_high { stated.high } else { stated.low }
+  spec worst = if wants_high { stated.low } else { stated.high }
+
+  claim (evidence.standing() is :proved) == is_true_with(evidence, worst, worst)
+  claim (evidence.standing() is :refuted) == not is_true_with(evidence, best, best)
+  claim (evidence.standing() is :too_many_missing)
+    == (is_true_with(evidence, best, best) and not is_true_with(evidence, best, worst))
+
+  filling_decides(evidence, worst, worst)
+  filling_decides(evidence, best, best)
+  filling_decides(evidence, best, worst)
+}
+
+// Whether the claim is true if the uninspected records all have one value, and the missing another.
+pub spec fn is_true_with(evidence: Evidence, uninspected: Int, missing: Int) -> Bool {
+  records = evidence.target.records
+  drawn = evidence.findings.sum(finding => filled(finding, uninspected, missing))
+  undrawn = (records - evidence.findings.size) * uninspected
+  claims.is_true(evidence.target.stated, drawn + undrawn, records)
+}
+
+spec fn filled(finding: Finding, uninspected: Int, missing: Int) -> Int {
+  match finding {
+    :awaited => uninspected
+    :missing => missing
+    :value(value) => value
+  }
+}
+
+proof fn filling_decides(evidence: Evidence, uninspected: Int, missing: Int) {
+  spec target = evidence.target
+
+  claim is_true_with(evidence, uninspected, missing)
+    == (evidence.points
+        + (target.records - evidence.inspected) * claims.points_of(target.stated, uninspected, 1)
+        + evidence.missing * claims.points_of(target.stated, missing, 1)
+      >= target.needed)
+
+  filling_adds_up(target, evidence.findings, uninspected, missing)
+  claims.total_decides(
+    target,
+    evidence.findings.sum(finding => filled(finding, uninspected, missing))
+      + (target.records - evidence.findings.size) * uninspected,
+  )
+}
+
+proof fn filling_adds_up(target: Target, findings: [Finding], uninspected: Int, missing: Int) {
+  spec total = findings.sum(finding => filled(finding, uninspected, missing))
+  spec awaited = findings.size - findings.count(finding => finding is not :awaited)
+
+  claim claims.points_of(target.stated, total, findings.size)
+    == findings.sum(finding => earned(target, finding))
+      + awaited * claims.points_of(target.stated, uninspected, 1)
+      + findings.count(finding => finding is :missing) * claims.points_of(target.stated, missing, 1)
+
+  if findings.size > 0 {
+    filling_adds_up(target, findings[..findings.size - 1], uninspected, missing)
+  }
+}
+
 // The odds never favor a false claim: the records that haven't been scored, one of which is next,
 // really do hold no more than the slack.
 pub proof fn odds_are_fair(evidence: Evidence, truth: [Int]) {
