@@ -40,7 +40,12 @@ Flaw is Shown {
 pub fn Claim.outnumbers(name: Str, count: Int, rival: Int, out_of: Int) -> Claim fails Flaw {
   claim fails == (count < 0 or rival < 0 or out_of < 1 or count + rival > out_of)
   claim if succeeds {
-    result.low == -1 and result.high == 1 and result.average == :above and result.threshold == 0
+    result.name == name
+      and result.per == 1
+      and result.low == -1
+      and result.high == 1
+      and result.average == :above
+      and result.threshold == 0
   }
 
   if count < 0 or rival < 0 or out_of < 1 or count > out_of - rival { fail :tally }
@@ -82,7 +87,15 @@ pub type Target {
   claim @needed == points_needed(@stated, @records)
   claim -most_points <= @needed <= most_points
 
+pub spec fn makes_sense(stated: Claim) -> Bool {
+  stated.low < stated.high
+    and stated.per >= 1
+    and F64(stated.low) <= stated.reported <= F64(stated.high)
+    and if stated.spread is some(spread) { spread.is_finite() and spread >= 0.0 } else { true }
+}
+
 pub fn Target.new(stated: Claim, records: Size) -> Target fails Flaw {
+  claim succeeds == makes_sense(stated)
   claim if succeeds {
     identical(result.stated, stated) and result.records == records
   }

@@ -36,6 +36,13 @@ test "a tally gives the reported average and spread" {
   expect Claim.outnumbers("", 7, 0, 7).spread == 0.0
 }
 
+test "any possible tally gives a claim that a plan accepts" (a: Size, b: Size, neither: Size) {
+  scale = each(1, 41)
+  out_of = (a + b + neither) * scale
+  if out_of == 0 { return }
+  expect Target(Claim.outnumbers("", a * scale, b * scale, out_of), 1) succeeds
+}
+
 test "an impossible tally is refused" {
   (count, rival, out_of) =
     each((-1, 0, 5), (0, -1, 5), (0, 0, 0), (3, 3, 5), (Int.max_value(), 1, 5))

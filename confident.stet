@@ -117,9 +117,23 @@ pub type Check {
     one.target.records == @deck.size and one.findings.size == @deck.drawn.size
   }
   claim every one in @evidence { one.score.goal == 1.0 / @risk }
+  // A record's finding comes back for all of the claims at once.
+  claim every one in @evidence {
+    every turn, finding in one.findings {
+      (finding is :awaited) == (@evidence[0].findings[turn] is :awaited)
+    }
+  }
 
 pub fn Check.new(plan: Plan) -> Check fails PlanError {
   claim terminates
+  claim succeeds
+    == (1 <= plan.records <= 1 << 56
+      and plan.claims.size >= 1
+      and (every stated in plan.claims { claims.makes_sense(stated) })
+      and 0.0 < plan.risk < 1.0
+      and (1.0 / plan.risk).is_finite()
+      and not plan.seed.is_blank()
+      and 0.0 < plan.count_cost <= 1.0)
   claim if succeeds { identical(result.plan, plan) and result.drawn().is_empty() }
 
   records = Size.of(plan.records) else fail :record_count
@@ -157,6 +171,7 @@ pub fn Check.draw(edit self, count: Size) -> List<Int> {
     identical(@evidence[at].target, one.target)
       and identical(@evidence[at].score, one.score)
       and one.findings.is_prefix_of(@evidence[at].findings)
+      and every finding in @evidence[at].findings[one.findings.size..] { finding is :awaited }
   }
 
   var batch = List<Int>()
@@ -225,7 +240,7 @@ fn Check.accept(edit self, record: Int, findings: [Finding]) fails FindingError 
 
   turn = @deck.turn_of(record) else fail :not_drawn(record)
   if @evidence.all(one => one.findings[turn] is :awaited) {
-    for at, edit one in @evidence { one.add(turn, findings[at]) }
+    add_to_each(edit @evidence, turn, findings)
     return
   }
 
@@ -233,6 +248,25 @@ fn Check.accept(edit self, record: Int, findings: [Finding]) fails FindingError 
   for at, one in @evidence {
     if one.findings[turn] != findings[at] { fail :conflict(record) }
   }
+}
+
+fn add_to_each(edit all: List<Evidence>, turn: Int, findings: [Finding]) {
+  proved require findings.size == all.size
+  proved require every at, one in all {
+    0 <= turn < one.findings.size
+      and one.findings[turn] is :awaited
+      and findings[at] is not :awaited
+      and evidence.is_allowed(one.target, findings[at])
+  }
+
+  claim all.size == old all.size
+  claim every at, one in old all {
+    identical(all[at].target, one.target)
+      and identical(all[at].score.goal, one.score.goal)
+      and all[at].findings == one.findings.with_item_at(turn, findings[at])
+  }
+
+  for at, edit one in all { one.add(turn, findings[at]) }
 }
 
 // The records that have been drawn, in order.
@@ -244,6 +278,11 @@ pub fn Check.undrawn(self) -> Size { @deck.size - @deck.drawn.size }
 // The records that have been drawn but not reported, in draw order.
 pub fn Check.awaited(self) -> List<Int> {
   claim terminates
+  claim every one in @evidence {
+    result == range_list(0, @drawn().size)
+      .filter(turn => one.findings[turn] is :awaited)
+      .map(turn => @drawn()[turn])
+  }
 
   var records = List<Int>()
   for turn, finding in @evidence[0].findings {

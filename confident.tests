@@ -24,6 +24,7 @@ test "a plan that makes no sense is refused" {
   expect Check(Plan { ..plan, records: each(-1, 0, (1 << 56) + 1) }) fails :record_count
   expect Check(Plan { ..plan, claims: [] }) fails :no_claims
   expect Check(Plan { ..plan, risk: each(0.0, 1.0, -0.1, 5.0, F64.nan()) }) fails :bad_risk
+  expect Check(Plan { ..plan, risk: 1e-310 }) fails :bad_risk  // No score could reach 1 / risk.
   expect Check(Plan { ..plan, count_cost: each(0.0, 1.1, F64.nan()) }) fails :bad_count_cost
   expect Check(Plan { ..plan, seed: each("", " ") }) fails :no_seed
   expect Check(Plan { ..plan, claims: [Claim { ..plan.claims[1], per: 0 }] }) fails :bad_claim(
