@@ -116,7 +116,7 @@ pub type Check {
   claim every one in @evidence {
     one.target.records == @deck.size and one.findings.size == @deck.drawn.size
   }
-  claim every one in @evidence { one.score.goal == 1.0 / @risk }
+  claim every one in @evidence { identical(one.score.goal, 1.0 / @risk) }
   // A record's finding comes back for all of the claims at once.
   claim every one in @evidence {
     every turn, finding in one.findings {
@@ -278,15 +278,17 @@ pub fn Check.undrawn(self) -> Size { @deck.size - @deck.drawn.size }
 // The records that have been drawn but not reported, in draw order.
 pub fn Check.awaited(self) -> List<Int> {
   claim terminates
-  claim every one in @evidence {
-    result == range_list(0, @drawn().size)
-      .filter(turn => one.findings[turn] is :awaited)
-      .map(turn => @drawn()[turn])
-  }
+  claim every one in @evidence { result == records_awaited(@drawn(), one.findings) }
 
   var records = List<Int>()
   for turn, finding in @evidence[0].findings {
+    invariant records == records_awaited(@drawn(), @evidence[0].findings[..turn])
+
     if finding is :awaited { records.push(@deck.drawn[turn]) }
+  }
+
+  prove every one in @evidence { records == records_awaited(@drawn(), one.findings) } by {
+    awaited_alike(@drawn(), one.findings, @evidence[0].findings)
   }
 
   records
@@ -366,6 +368,17 @@ pub proof fn draws_are_distinct(check: Check) {
   }
 }
 
+// Two checks of one plan that hold the same findings stand the same, however they got there.
+pub proof fn order_makes_no_difference(a: Check, b: Check) {
+  require identical(a.plan, b.plan)
+  require every at, one in a.evidence { one.findings == b.evidence[at].findings }
+
+  claim a.drawn() == b.drawn() by { prove a.deck.hashes == b.deck.hashes }
+  claim every at, status in a.statuses() { identical(status, b.statuses()[at]) } by {
+    evidence.findings_decide(a.evidence[at], b.evidence[at])
+  }
+}
+
 // Whether these findings are for a drawn record, are in bounds, and are its first or a repeat.
 spec fn Check.can_accept(self, record: Int, findings: [Finding]) -> Bool {
   turn = @deck.turn_of(record) else return false
@@ -386,4 +399,21 @@ spec fn has_accepted(before: Check, after: Check, record: Int, findings: [Findin
       identical(after.evidence[at].target, one.target)
         and after.evidence[at].findings == one.findings.with_item_at(turn, findings[at])
     }
+}
+
+// The drawn records whose findings haven't come back, in draw order.
+spec fn records_awaited(drawn: [Int], findings: [Finding]) -> [Int] {
+  if not (0 < findings.size <= drawn.size) { return [] }
+  turn = findings.size - 1
+  earlier = records_awaited(drawn, findings[..turn])
+  if findings[turn] is :awaited { earlier + [drawn[turn]] } else { earlier }
+}
+
+proof fn awaited_alike(drawn: [Int], a: [Finding], b: [Finding]) {
+  require a.size == b.size,
+    every turn, finding in a { (finding is :awaited) == (b[turn] is :awaited) }
+
+  claim records_awaited(drawn, a) == records_awaited(drawn, b)
+
+  if a.size > 0 { awaited_alike(drawn, a[..a.size - 1], b[..b.size - 1]) }
 }

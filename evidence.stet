@@ -44,12 +44,13 @@ pub type Evidence {
   claim @scored == @findings.size or @findings[@scored] is :awaited
   claim @score.history == @findings[..@scored].map(finding => earned(@target, finding))
   // The odds on the next record are set by just the ones before it.
+  claim identical(@score.target, @target)
   claim @score.left == @target.records - @scored
   claim @score.slack == @target.needed - 1 - @score.history.sum()
 
 pub fn Evidence.new(target: Target, risk: Risk) -> Evidence {
   claim identical(result.target, target) and result.findings.is_empty()
-  claim result.score.goal == 1.0 / risk
+  claim identical(result.score.goal, 1.0 / risk)
 
   Evidence {
     target,
@@ -197,6 +198,17 @@ proof fn filling_adds_up(target: Target, findings: [Finding], uninspected: Int, 
   if findings.size > 0 {
     filling_adds_up(target, findings[..findings.size - 1], uninspected, missing)
   }
+}
+
+// It makes no difference in what order the findings came back, or how they were batched.
+pub proof fn findings_decide(a: Evidence, b: Evidence) {
+  require identical(a.target, b.target), identical(a.score.goal, b.score.goal)
+  require a.findings == b.findings
+
+  claim identical(a.score.value, b.score.value) and a.standing() == b.standing()
+
+  prove a.scored == b.scored
+  prove a.score.history == b.score.history
 }
 
 // The odds never favor a false claim: the records that haven't been scored, one of which is next,

@@ -35,17 +35,26 @@ pub type Score {
   pub readonly slack: i128,
   // The points of each record that has been scored, in order.
   pub readonly history: ProofOnly<List<i128>>,
-  pub readonly start: ProofOnly<Bettor>,
+  pub readonly target: ProofOnly<Target>,
 }
   claim @left * (1 << 64) - 2 * most_points <= @slack < most_points
   // The score is what the bets below make of the history, and depends on nothing else.
-  claim identical(@bettor(), after_bets(@start, @goal, @history))
+  claim identical(@bettor(), after_bets(at_start(@target), @goal, @history))
 
 // A plain model of a Score, whose whole numbers can't overflow.
 pub spec data Bettor { purses: List<Purse>, value: F64, left: Int, slack: Int }
 
 pub spec fn Score.bettor(self) -> Bettor {
   Bettor { purses: @purses, value: @value, left: @left, slack: @slack }
+}
+
+pub spec fn at_start(target: Target) -> Bettor {
+  Bettor {
+    purses: opening_purses(target),
+    value: 1.0,
+    left: target.records,
+    slack: target.needed - 1,
+  }
 }
 
 pub spec fn after_bets(start: Bettor, goal: F64, history: [i128]) -> Bettor {
@@ -76,21 +85,18 @@ pub spec fn worth(purses: [Purse]) -> F64 {
 }
 
 pub fn Score.new(target: Target, risk: Risk) -> Score {
-  claim result.value == 1.0 and result.goal == 1.0 / risk and result.history.is_empty()
+  claim result.value == 1.0 and identical(result.goal, 1.0 / risk) and result.history.is_empty()
   claim result.left == target.records and result.slack == target.needed - 1
+  claim identical(result.target, target)
 
-  slack = target.needed - 1
-  even = F64(slack) / F64(target.span() * target.records)
-  purses = opening_purses(Shape.reported(target), even, target.records)
-  spec start = Bettor { purses, value: 1.0, left: target.records, slack }
   Score {
-    purses,
+    purses: opening_purses(target),
     value: 1.0,
     goal: 1.0 / risk,
     left: target.records,
-    slack,
+    slack: target.needed - 1,
     history: proof_only([]),
-    start: proof_only(start),
+    target: proof_only(target),
   }
 }
 
@@ -101,6 +107,7 @@ pub fn Score.add(edit self, points: i128) {
   require @left >= 1, 0 <= points < 1 << 64
 
   claim @history == old @history + [points] and identical(@goal, old @goal)
+  claim identical(@target, old @target)
   claim @left == old @left - 1 and @slack == old @slack - points
   claim if (old self).has_crossed() { @has_crossed() }
 
@@ -133,9 +140,11 @@ fn total(purses: [Purse]) -> F64 {
 // What the purse's money is multiplied by, if each unit that's staked pays this much back.
 pub fn Purse.growth(self, payout: F64) -> F64 { 1.0 - @stake + @stake * payout }
 
-// `even` is the highest mean, on a Shape's scale, at which the claim is false.
-fn opening_purses(reported: Shape, even: F64, records: Size) -> List<Purse> {
-  stakes = ladder(even, records)
+fn opening_purses(target: Target) -> List<Purse> {
+  // This is the highest mean, on a Shape's scale, at which the claim is false.
+  even = F64(target.needed - 1) / F64(target.span() * target.records)
+  reported = Shape.reported(target)
+  stakes = ladder(even, target.records)
   can_trust = reported.mean > even
   each_gets = (if can_trust { 1.0 - trust_in_report } else { 1.0 }) / F64(stakes.size)
   var purses = stakes.map(stake => Purse { stake, money: each_gets })

@@ -98,6 +98,14 @@ test "late findings give the same scores as prompt ones, and the standings of a 
     expect status.score == score
     expect status.standing == plain_standing(statement, records, seen, score >= 4.0)
     expect late.awaited() == order.filter(drawn => not seen.has(drawn))
+
+    // The forecast and the advice don't depend on the order either, or on repeats.
+    var again = start(statement, records.size, 0.25)
+    for drawn in again.draw(records.size) + order {
+      if seen.has(drawn) { send(edit again, drawn, records[drawn]) }
+    }
+
+    expect late.forecast() == again.forecast() and late.advice() == again.advice()
   }
 }
 
