@@ -141,31 +141,62 @@ fn total(purses: [Purse]) -> F64 {
 pub fn Purse.growth(self, payout: F64) -> F64 { 1.0 - @stake + @stake * payout }
 
 fn opening_purses(target: Target) -> List<Purse> {
+  // The bettor starts with 1, give or take rounding, and never stakes more than she has.
+  claim (worth(result) - 1.0).abs() <= 1e-12
+  claim every purse in result { purse.money > 0.0 and 0.0 <= purse.stake < 1.0 }
+
   // This is the highest mean, on a Shape's scale, at which the claim is false.
   even = F64(target.needed - 1) / F64(target.span() * target.records)
-  reported = Shape.reported(target)
   stakes = ladder(even, target.records)
-  can_trust = reported.mean > even
-  each_gets = (if can_trust { 1.0 - trust_in_report } else { 1.0 }) / F64(stakes.size)
-  var purses = stakes.map(stake => Purse { stake, money: each_gets })
-  if can_trust {
-    // By Kelly's rule, this stake grows fastest if the report is right.
-    kelly = (reported.mean - even) / (reported.peak() - even)
-    purses.push(Purse { stake: min(kelly, boldest_stake), money: trust_in_report })
-  }
+  trusting = kelly_stake(Shape.reported(target), even) else return share_out(1.0, stakes)
+  var purses = share_out(1.0 - trust_in_report, stakes)
+  purses.push(Purse { stake: trusting, money: trust_in_report })
+  purses
+}
 
+// By Kelly's rule, this stake grows fastest if the report is right. It's none if the report gives
+// no reason to bet. The claim holds for any Shape at all, which is why a wrong one adds no risk.
+fn kelly_stake(reported: Shape, even: F64) -> F64? {
+  claim if result is some(stake) { 0.0 < stake < 1.0 }
+
+  kelly = (reported.mean - even) / (reported.peak() - even)
+  if reported.mean > even and kelly > 0.0 { min(kelly, boldest_stake) } else { none }
+}
+
+fn share_out(money: F64, stakes: [F64]) -> List<Purse> {
+  proved require 0.1 <= money <= 1.0 and 1 <= stakes.size <= most_stakes
+
+  claim (worth(result) - money).abs() <= 5e-13 and result.size == stakes.size
+  claim every at, purse in result { identical(purse.stake, stakes[at]) and purse.money > 0.0 }
+
+  each_gets = money / F64(stakes.size)
+  purses = stakes.map(stake => Purse { stake, money: each_gets })
+  proof worth_of_equal(purses, each_gets)
   purses
 }
 
 // Stakes for every size of margin. Each has half the odds of the one before, and they end where one
 // would be too timid to get anywhere before the records ran out.
 fn ladder(even: F64, records: Size) -> List<F64> {
+  claim 1 <= result.size <= most_stakes and every stake in result { 0.0 <= stake < 1.0 }
+
   var stakes = List<F64>(), odds = 16.0
   for _ in 0..most_stakes {
+    invariant 0.0 <= odds <= 16.0 and every stake in stakes { 0.0 <= stake < 1.0 }
+
     stakes.push(odds / (1.0 + odds))
     odds /= 2.0
     if not (0.0 < even <= odds * odds * F64(records) * (1.0 - even)) { break }
   }
 
   stakes
+}
+
+proof fn worth_of_equal(purses: [Purse], money: F64) {
+  require purses.size <= most_stakes, 0.001 <= money <= 1.0, F64(purses.size) * money <= 2.0
+  require every purse in purses { purse.money == money }
+
+  claim (worth(purses) - F64(purses.size) * money).abs() <= F64(purses.size) * 5e-15
+
+  if purses.size > 0 { worth_of_equal(purses[..purses.size - 1], money) }
 }

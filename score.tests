@@ -67,9 +67,14 @@ test "the bettor starts with 1, and never stakes more than she has" (
     spread: spread.map(n => F64(n)),
   }
 
-  purses = Score(Target(stated, records), 0.05).purses
+  target = Target(stated, records)
+  purses = Score(target, 0.05).purses
   expect purses.sum(purse => purse.money).is_near(1.0, 1e-12)
   expect purses.all(purse => purse.money > 0.0 and 0.0 < purse.stake < 1.0)
+
+  // A report that supports the claim is always bet on.
+  even = F64(target.needed - 1) / F64(target.span() * records)
+  expect (purses[purses.size - 1].money == 0.75) == (Shape.reported(target).mean > even)
 }
 
 type Points = Int where 0 <= it <= 4
