@@ -27,10 +27,9 @@ test "a plan that makes no sense is refused" {
   expect Check(Plan { ..plan, risk: 1e-310 }) fails :bad_risk  // No score could reach 1 / risk.
   expect Check(Plan { ..plan, count_cost: each(0.0, 1.1, F64.nan()) }) fails :bad_count_cost
   expect Check(Plan { ..plan, seed: each("", " ") }) fails :no_seed
-  expect Check(Plan { ..plan, claims: [Claim { ..plan.claims[1], per: 0 }] }) fails :bad_claim(
-    "few faults",
-    :per,
-  )
+  flawed = Claim { ..plan.claims[1], per: 0 }
+  expect Check(Plan { ..plan, claims: [flawed] }) fails :bad_claim("few faults", :per)
+  expect Check(Plan { ..plan, claims: plan.claims + [flawed] }) fails :bad_claim("few faults", :per)
 }
 
 test "batches don't change the order, and stop at the last record" {

@@ -26,6 +26,10 @@ test "most of the money goes on the stake that suits the report" {
     and purse.money == 0.75
 }
 
+test "even a report of no faults keeps something back for one" {
+  expect after(Score(majority(1000, 1.0), 0.05), [0]).purses.all(purse => purse.money > 0.001)
+}
+
 test "a score that has crossed stays there" {
   crossed = after(Score(majority(1000, 0.9), 0.05), List.filled(10, 1))
   expect crossed.has_crossed() and after(crossed, List.filled(100, 0)).value == crossed.value

@@ -37,9 +37,34 @@ test "a reported tie, loss or sliver of a lead is counted from the start" {
 
 test "the cheaper a full count is, the sooner it's advised" {
   plan = Plan { records: 10_000, claims: [race(52)], risk: 0.05, seed: "1" }
+  expect plan.count_cost == 0.5
   expect 2_000 < Check(plan).forecast().to_inspect < 5_000
   expect Check(plan).advice() == :keep_going
   expect Check(Plan { ..plan, count_cost: 0.2 }).advice() == :count_everything
+}
+
+test "a full count is weighed against the records that are left" {
+  var check = check_of(race(50), 1_000)
+  for turn, record in check.draw(800) { check.report(record, [turn % 2 * 2 - 1]) }
+  expect check.forecast().to_inspect <= 200 and check.advice() == :count_everything
+}
+
+test "a full count is never advised while the forecast is less work" {
+  var check = Check(Plan { records: 5_000, claims: [race(50)], risk: 1e-12, seed: "1" })
+  while check.advice() is :keep_going | :count_everything {
+    if check.advice() is :count_everything {
+      expect 2 * check.forecast().to_inspect >= check.undrawn()
+    }
+
+    inspect(edit check, 1, record => vote(record, 75))
+  }
+
+  expect check.advice() == :stop_confirmed
+}
+
+test "one claim that sampling won't settle is enough for a full count" {
+  claims = each([race(50), race(90)], [race(90), race(50)])
+  expect Check(Plan { records: 9_000, claims, risk: 0.05, seed: "1" }).advice() == :count_everything
 }
 
 test "leaving out the spread doesn't force a full count" {

@@ -1,4 +1,4 @@
-import confident { Check, Claim, Comparison, Forecast, Plan }
+import confident { Check, Claim, Comparison, Forecast, Plan, Standing }
 import ./samples { at_most_one_percent, check_of, fill, grams, inspect, race, vote }
 
 // The work that 60 checks take on average, as a share of what was forecast at the start.
@@ -44,16 +44,51 @@ test "awaited records are still to inspect, and early findings aren't" {
   var check = check_of(race(60), 100_000)
   needed = check.forecast().to_inspect
   batch = check.draw(30)
-  for record in batch[20..] { check.report(record, [1]) }
+  for record in batch[20..25] { check.report(record, [1]) }
+  for record in batch[25..] { check.report_missing(record) }
   expect check.forecast() == Forecast { to_inspect: needed - 10, to_draw: needed - 30 }
   _ = check.draw(1000)
   expect check.forecast() == Forecast { to_inspect: needed - 10, to_draw: 0 }
 }
 
 test "the claim that needs the most work sets the forecast" {
-  check =
+  var check =
     Check(Plan { records: 9_000, claims: [race(70), race(55), race(60)], risk: 0.05, seed: "1" })
-  expect check.forecast() == check_of(race(55), 9_000).forecast()
+  hardest = check_of(race(55), 9_000).forecast()
+  expect check.forecast() == hardest
+  _ = check.draw(9_000)
+  expect check.forecast() == Forecast { ..hardest, to_draw: 0 }
+}
+
+// At this risk, no score gets there before the claim is settled outright.
+fn strict_check(stated: Claim) -> Check {
+  Check(Plan { records: 1_000, claims: [stated], risk: 1e-300, seed: "1" })
+}
+
+test "the forecast ends where a claim would be settled outright" {
+  (value, needed, standing) = each((0, 990, Standing.proved), (1, 11, Standing.refuted))
+  var check = strict_check(at_most_one_percent(F64(value)))
+  expect check.forecast().to_inspect == needed
+  inspect(edit check, needed - 1, _ => value)
+  expect check.forecast().to_inspect == 1
+  inspect(edit check, 1, _ => value)
+  expect check.statuses()[0].standing == standing
+}
+
+test "early luck is taken out of the records that are left" {
+  var check = strict_check(race(55))
+  for turn, record in check.draw(100) { check.report(record, [vote(turn, 61)]) }
+
+  // That leaves 489 of the 550 votes in 900 records, and 439.5 more would pass half of all 1,000.
+  expect check.forecast().to_inspect == 809
+}
+
+test "the forecast doesn't depend on the values' unit" {
+  unit = each(1 << 31, Int.max_value())
+  records = each(5_000, 1 << 56)
+  narrow = Claim { ..race(55), spread: none }
+  wide = Claim { ..narrow, low: -unit, high: unit, reported: 0.1 * F64(unit) }
+  expect check_of(wide, records).forecast() == check_of(narrow, records).forecast()
 }
 
 test "findings that contradict the report take over the forecast" {

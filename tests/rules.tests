@@ -122,6 +122,7 @@ test "a missing record scores as the worst value, and never helps" (
     worst.report(number, [if record.is_lost() { statement.extremes().1 } else { record.value }])
     whole.report(number, [record.value])
     expect lossy.statuses()[0].score == worst.statuses()[0].score
+    expect lossy.forecast() == worst.forecast() and lossy.advice() == worst.advice()
     if lossy.statuses()[0].standing.is_confirmed() {
       expect whole.statuses()[0].standing.is_confirmed()
     }
