@@ -117,6 +117,12 @@ pub type Check {
     one.target.records == @deck.size and one.findings.size == @deck.drawn.size
   }
   claim every one in @evidence { identical(one.score.goal, 1.0 / @risk) }
+  // No call takes back a draw or replaces a finding, which would give a false claim a second
+  // chance.
+  claim every method {
+    (old @deck.drawn).is_prefix_of(@deck.drawn)
+      and every at, one in old @evidence { keeps(one.findings, @evidence[at].findings) }
+  }
   // A record's finding comes back for all of the claims at once.
   claim every one in @evidence {
     every turn, finding in one.findings {
@@ -399,6 +405,12 @@ spec fn has_accepted(before: Check, after: Check, record: Int, findings: [Findin
       identical(after.evidence[at].target, one.target)
         and after.evidence[at].findings == one.findings.with_item_at(turn, findings[at])
     }
+}
+
+// Whether every finding that had come back is still there.
+spec fn keeps(before: [Finding], after: [Finding]) -> Bool {
+  before.size <= after.size
+    and every turn, finding in before { finding is :awaited or after[turn] == finding }
 }
 
 // The drawn records whose findings haven't come back, in draw order.
