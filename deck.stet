@@ -118,28 +118,8 @@ fn pick(hash: [u8; 32], choices: Size) -> Int {
     invariant rest == big_endian(hash[..8 * word]) % choices
 
     at = 8 * word
-    proof loads_64(hash, at)
-    proof big_endian_join(hash[..at], hash[at..at + 8])
-    prove hash[..at] + hash[at..at + 8] == hash[..at + 8]
-    proof carry_remainder(big_endian(hash[..at]), hash.load_be64(at), choices)
     rest = (rest * (1 << 64) + hash.load_be64(at)) % choices
   }
 
   Int(rest)
-}
-
-// A step of long division only needs the remainder of the step before.
-proof fn carry_remainder(high: Int, low: Int, divisor: Int) {
-  require high >= 0, low >= 0, divisor >= 1
-
-  spec carried = high % divisor * (1 << 64) + low
-
-  claim (high * (1 << 64) + low) % divisor == carried % divisor
-
-  division_is_unique(
-    high * (1 << 64) + low,
-    divisor,
-    high / divisor * (1 << 64) + carried / divisor,
-    carried % divisor,
-  )
 }

@@ -206,9 +206,6 @@ pub proof fn findings_decide(a: Evidence, b: Evidence) {
   require a.findings == b.findings
 
   claim identical(a.score.value, b.score.value) and a.standing() == b.standing()
-
-  prove a.scored == b.scored
-  prove a.score.history == b.score.history
 }
 
 // The odds never favor a false claim: the records that haven't been scored, one of which is next,

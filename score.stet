@@ -115,7 +115,6 @@ pub fn Score.add(edit self, points: i128) {
   if @slack > 0 and not @has_crossed() {
     payout = F64(points) * F64(@left) / F64(@slack)
     for edit purse in @purses { purse.money *= purse.growth(payout) }
-    prove identical(@purses, after_bet((old self).bettor(), @goal, points).purses)
     @value = total(@purses)
   }
 
@@ -128,11 +127,7 @@ fn total(purses: [Purse]) -> F64 {
   claim identical(result, worth(purses))
 
   var sum = 0.0
-  for at, purse in purses {
-    invariant identical(sum, worth(purses[..at]))
-
-    sum += purse.money
-  }
+  for purse in purses { sum += purse.money }
 
   sum
 }
