@@ -12,6 +12,9 @@
 5. The order in which findings come back makes no difference: they're scored in draw order, each once.
 6. A missing record counts as the worst possible value, so losing one never helps a claim.
 7. A finding that's refused changes nothing, and one that's accepted is never replaced.
+8. The draws follow README.md's recipe from the plan's whole seed, so that anyone can repeat them.
+9. Each status is its own claim's, under that claim's name.
+10. No plan, finding or order of calls makes the package panic or loop forever.
 
 ## Other rules that a user would notice
 - A score waits for findings that were drawn earlier, but settling a claim outright uses every finding that has come back.
@@ -21,4 +24,5 @@
 - A claim that its own reported figure doesn't support, such as a reported tie, is accepted. It's usually sent straight to a full count.
 - A full count is only advised if it's the less work even on a hopeful reading of the findings. That advice isn't binding, and later findings can change it.
 - The forecast believes the reported average until the scored findings are 2.5 standard errors from it. It's for the one open claim that needs the most work.
-- A plan is refused if it has no records or over 2^56, no claims, a blank seed, or a claim whose `low` isn't less than its `high`.
+- A plan needs from 1 to 2^56 records, at least one claim, a seed that isn't blank, and a `count_cost` above 0 and at most 1. Its risk is above 0 and below 1, and not so tiny that 1 / risk overflows.
+- Each claim in a plan needs a `low` that's less than its `high`, a `reported` average from `low` to `high`, and a `per` of at least 1. A `spread` is finite and not negative.

@@ -85,16 +85,40 @@ Each claim's score is the money of a bettor who starts with 1, and bets on each 
 Memory grows with the draws, and not with the records. A full count of two million takes about a second and 130 MB.
 
 ## What's proved
-For calls that return:
+These hold for every plan, finding and order of calls. `stet prove` checks them.
+
+**Calls**
+- No call panics or loops forever. That leaves out running out of memory, as a draw of billions of records would.
+- A plan is accepted exactly when it keeps the limits in NOTES.md, and a check then keeps to all of it.
+- A finding is accepted exactly when its record was drawn, it has a value in bounds for each claim, and it's the record's first or a repeat. An accepted finding is never replaced, and a refused one changes nothing.
+- `awaited()` is just the drawn records that have no finding, in draw order. Each status has its own claim's name, score and standing.
+
+**Draws**
 - No record is drawn twice, and each is one of the plan's records.
+- The draws follow the recipe above, from the whole of the plan's seed.
+- Each record that's left is drawn by exactly one remainder of the next hash. The proof stops there: that those remainders are equally likely rests on SHA-256 and on your seed.
+
+**Scores**
 - Findings are given to the score in draw order, each once, up to the first that's still awaited. A missing record is given as the worst value.
-- A claim is `:confirmed_by_score` only if its score is at least 1 / risk.
-- A `:proved` claim is true and a `:refuted` one is false, whatever the uninspected and missing records hold.
-- The advice is `:stop_confirmed` exactly when every claim is proved or confirmed by its score. It's only to go on or to count while a claim is open and a record is left to inspect.
-- An accepted finding is never replaced, and a refused one changes nothing.
+- Two checks of one plan that have drawn as many records, and hold the same findings, have the same statuses, whatever order the findings came in.
+- The bettor starts with 1, to within 10^-12, and never stakes more than she has, whatever was reported.
+- Until the score reaches 1 / risk, each unit that's staked on a record pays `points * left / slack`, in floating point. There `points` is how far its value is from the worst, `left` is how many records haven't been scored, and `slack` is the most points that they can hold if the claim is false. With no slack there's no bet.
+- If the claim is false, those records really do hold no more than the slack, whatever the missing ones held. The proof stops there, short of the risk limit itself.
+
+**Verdicts**
+- A claim is `:proved` exactly when it holds with the worst value for every uninspected and missing record, and `:refuted` exactly when it fails with the best. So a `:proved` claim is true and a `:refuted` one is false, whatever those records hold.
+- It has `:too_many_missing` exactly when only a missing record could save it.
+- Otherwise it's `:confirmed_by_score` if its score is at least 1 / risk, and `:open` if not.
+- The advice is `:stop_confirmed` exactly when every claim is proved or confirmed by its score. It's to go on or to count exactly when a claim is open, and then a record is left to inspect.
+- The forecast is 0 exactly when no claim is open, and never asks for more draws than there are records left.
 
 ## What's only tested
-- **The risk limit itself,** which rests on the score's floating-point arithmetic. Tests check that no bet on a false claim is expected to gain, work out the exact risk over every draw order of small sets of records, and count false confirmations in 4,000 longer runs.
-- That draws are uniform and follow the recipe above, that late findings give the same scores as prompt ones, and that losing a record never helps a claim.
-- When a claim has `:too_many_missing`, and when a full count is advised.
-- The forecast. In the tests it's within a quarter of the average work if the report and its spread are right. One check can easily take half or double that.
+- **The risk limit itself.** It follows from the proved bets by Ville's inequality, if the draws are random and rounding is negligible, and that step isn't proved. Tests check that no bet on a false claim is expected to gain, with values up to nearly the whole range of an Int and up to 2^56 records. They also work out the exact risk over every draw order of small sets of records, and count false confirmations in 6,000 longer runs.
+- That real seeds give every order about equally often.
+- That losing a record never helps a claim to be confirmed by its score.
+- That the bets are bold enough to confirm a true claim soon.
+- When a full count is advised, and that neither that nor the forecast depends on the order of findings.
+- The size of the forecast. In the tests it's within a quarter of the average work if the report and its spread are right. One check can easily take half or double that.
+- Which error a refusal gives, and the average and spread that `Claim.outnumbers` works out.
+
+No rule is left to a check at run time, apart from refusing a bad plan or finding.
