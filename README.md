@@ -88,7 +88,7 @@ Memory grows with the draws, and not with the records. A full count of two milli
 These hold for every plan, finding and order of calls. `stet prove` checks them.
 
 **Calls**
-- No call panics or loops forever. That leaves out running out of memory, as a draw of billions of records would.
+- No call panics or loops forever. That leaves out running out of memory, as a draw of billions of records would. `draw` takes a `Size`, so keeping its count from being negative is up to your own code.
 - A plan is accepted exactly when it keeps the limits in NOTES.md, and a check then keeps to all of it.
 - A finding is accepted exactly when its record was drawn, it has a value in bounds for each claim, and it's the record's first or a repeat. An accepted finding is never replaced, and a refused one changes nothing.
 - `awaited()` is just the drawn records that have no finding, in draw order. Each status has its own claim's name, score and standing.
