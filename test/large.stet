@@ -41,6 +41,40 @@ fn count_everything(records: Int) {
   Console.print("counted {records.with_commas()} records")
 }
 
+// These take a few seconds. They'd take many minutes if each call went through all the findings.
+fn keep_up(name: Str, started: MonotonicTime) {
+  if Clock.monotonic() - started > 60s { panic("{name} took over a minute") }
+}
+
+// A full count in the order that the records are stored, which shows its progress as it goes.
+fn show_progress(records: Int) {
+  started = Clock.monotonic()
+  var check = start(records, Claim.outnumbers("tie", 1, 1, 2), 0)
+  for done, record in check.draw(records).sorted() {
+    if check.advice() is not :count_everything { panic("a tie wasn't counted") }
+    if check.forecast().to_inspect != records - done { panic("the forecast didn't count down") }
+    check.report(record, [record % 2 * 2 - 1])
+    keep_up("showing progress", started)
+  }
+
+  Console.print("showed progress after each of {records.with_commas()} findings")
+}
+
+// Asks what's awaited after every draw, while the very first record is still being looked for.
+fn ask_what_is_awaited(records: Int) {
+  started = Clock.monotonic()
+  var check = start(records, Claim.outnumbers("tie", 1, 1, 2), 0)
+  late = check.draw(1)
+  while check.undrawn() > 0 {
+    next = check.draw(1)
+    if check.awaited() != late + next { panic("the wrong records were awaited") }
+    check.report(next[0], [0])
+    keep_up("asking what's awaited", started)
+  }
+
+  Console.print("asked what's awaited after each of {records.with_commas()} draws")
+}
+
 fn sample_the_most_records() {
   var check = start(1 << 56, Claim.outnumbers("one percent", 505, 495, 1_000), 0)
   while check.advice() is :keep_going {
@@ -85,5 +119,7 @@ fn main() {
   )
 
   count_everything(2_000_001)
+  show_progress(1_000_000)
+  ask_what_is_awaited(1_000_000)
   sample_the_most_records()
 }
