@@ -6,6 +6,7 @@ pub module
 // A check holds hours of work by hand, so no plan, finding or order of calls may crash it.
 must not panic
 
+import cost
 import ./claims { Target }
 import ./deck { Deck }
 import ./evidence { Evidence, Finding }
@@ -283,7 +284,7 @@ pub fn Check.undrawn(self) -> Size { @deck.size - @deck.drawn.size }
 
 // The records that have been drawn but not reported, in draw order.
 pub fn Check.awaited(self) -> List<Int> {
-  claim terminates
+  claim cost.steps() <= @steps_to_ask() + 2_000 * result.size
   claim every one in @evidence { result == records_awaited(@drawn(), one.findings) }
 
   var records = List<Int>()
@@ -302,7 +303,7 @@ pub fn Check.awaited(self) -> List<Int> {
 
 // How each claim stands, in the plan's order.
 pub fn Check.statuses(self) -> List<Status> {
-  claim terminates
+  claim cost.steps() <= @evidence.sum(one => 100 + one.target.stated.name.size)
   claim result.size == @evidence.size
   claim every at, status in result {
     status.name == @plan.claims[at].name
@@ -324,7 +325,7 @@ pub fn Check.statuses(self) -> List<Status> {
 // Says whether to stop, go on or count everything. It can be asked at any time, as often as you
 // like.
 pub fn Check.advice(self) -> Advice {
-  claim terminates
+  claim cost.steps() <= @evidence.size * @steps_to_ask()
   claim (result is :stop_confirmed)
     == @evidence.all(one => one.standing() is :confirmed_by_score | :proved)
   claim (result is :keep_going | :count_everything) == @evidence.any(one => one.standing() is :open)
@@ -344,7 +345,7 @@ pub fn Check.advice(self) -> Advice {
 // Forecasts from the reported figures at first, and from the findings as they contradict those.
 // It's a typical amount and not a limit: luck can easily halve it or double it.
 pub fn Check.forecast(self) -> Forecast {
-  claim terminates
+  claim cost.steps() <= @evidence.size * @steps_to_ask()
   claim result.to_draw <= @undrawn() and result.to_draw <= result.to_inspect
   claim (result.to_inspect == 0) == @evidence.all(one => one.standing() is not :open)
 
@@ -384,6 +385,10 @@ pub proof fn order_makes_no_difference(a: Check, b: Check) {
     evidence.findings_decide(a.evidence[at], b.evidence[at])
   }
 }
+
+// A caller may ask how things stand after every finding of a full count, so an answer can't take a
+// pass over the findings.
+spec fn Check.steps_to_ask(self) -> Int { 30_000 + @drawn().size / 1_000 }
 
 // Whether these findings are for a drawn record, are in bounds, and are its first or a repeat.
 spec fn Check.can_accept(self, record: Int, findings: [Finding]) -> Bool {

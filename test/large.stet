@@ -64,11 +64,11 @@ fn show_progress(records: Int) {
 fn ask_what_is_awaited(records: Int) {
   started = Clock.monotonic()
   var check = start(records, Claim.outnumbers("tie", 1, 1, 2), 0)
-  late = check.draw(1)
+  late = check.draw(1)[0]
   while check.undrawn() > 0 {
-    next = check.draw(1)
-    if check.awaited() != late + next { panic("the wrong records were awaited") }
-    check.report(next[0], [0])
+    next = check.draw(1)[0]
+    if check.awaited() != [late, next] { panic("the wrong records were awaited") }
+    check.report(next, [0])
     keep_up("asking what's awaited", started)
   }
 
