@@ -9,7 +9,7 @@ must not panic
 import cost
 import ./claims { Target }
 import ./deck { Deck }
-import ./evidence { Evidence, Finding }
+import ./evidence { Evidence, Finding, records_awaited }
 import ./forecast { is_better_counted, records_needed }
 import ./score { Risk }
 
@@ -287,13 +287,7 @@ pub fn Check.awaited(self) -> List<Int> {
   claim cost.steps() <= @steps_to_ask() + 2_000 * result.size
   claim every one in @evidence { result == records_awaited(@drawn(), one.findings) }
 
-  var records = List<Int>()
-  for turn, finding in @evidence[0].findings {
-    invariant records == records_awaited(@drawn(), @evidence[0].findings[..turn])
-
-    if finding is :awaited { records.push(@deck.drawn[turn]) }
-  }
-
+  records = @evidence[0].awaited_among(@drawn())
   prove every one in @evidence { records == records_awaited(@drawn(), one.findings) } by {
     awaited_alike(@drawn(), one.findings, @evidence[0].findings)
   }
@@ -356,7 +350,7 @@ pub fn Check.forecast(self) -> Forecast {
     if one.standing() is not :open { continue }
     end = one.scored + records_needed(one)
     to_draw = max(end - one.findings.size, 0)
-    awaited = one.findings[one.scored..end - to_draw].count(finding => finding is :awaited)
+    awaited = one.awaited_in_first(end - to_draw)
 
     // The next finding to be scored is either awaited or not yet drawn.
     prove awaited + to_draw >= 1
@@ -416,14 +410,6 @@ spec fn has_accepted(before: Check, after: Check, record: Int, findings: [Findin
 spec fn keeps(before: [Finding], after: [Finding]) -> Bool {
   before.size <= after.size
     and every turn, finding in before { finding is :awaited or after[turn] == finding }
-}
-
-// The drawn records whose findings haven't come back, in draw order.
-spec fn records_awaited(drawn: [Int], findings: [Finding]) -> [Int] {
-  if not (0 < findings.size <= drawn.size) { return [] }
-  turn = findings.size - 1
-  earlier = records_awaited(drawn, findings[..turn])
-  if findings[turn] is :awaited { earlier + [drawn[turn]] } else { earlier }
 }
 
 proof fn awaited_alike(drawn: [Int], a: [Finding], b: [Finding]) {

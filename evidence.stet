@@ -1,5 +1,6 @@
 // What the drawn records say about one claim.
 
+import cost
 import ./claims { Target }
 import ./score { Risk, Score }
 import ./shape { Sample }
@@ -20,6 +21,10 @@ pub type Standing =
 
 pub fn Standing.is_confirmed(self) -> Bool { self is :confirmed_by_score | :proved }
 
+// The awaited findings are counted in blocks of this many turns, so that asking about them doesn't
+// take a pass over what may be millions.
+const block_size = 1024
+
 pub type Evidence {
   pub readonly target: Target,
   // One for each record that has been drawn, in draw order.
@@ -28,6 +33,8 @@ pub type Evidence {
   pub readonly inspected: Size,
   pub readonly missing: Size,
   points: i128,
+  // How many haven't come back, in each block of turns.
+  awaited_in_block: List<Int>,
   // These have been given the first `scored` findings. Later ones wait for those drawn before them.
   pub readonly score: Score,
   pub readonly sample: Sample,
@@ -39,6 +46,12 @@ pub type Evidence {
   claim @missing == @findings.count(finding => finding is :missing)
   claim @points == @findings.sum(finding => earned(@target, finding))
   claim 0 <= @points <= @inspected * (1 << 64)
+  claim @awaited_in_block.size == @findings.size.ceil_div(block_size)
+  claim every block, count in @awaited_in_block {
+    count == @findings[block * block_size..min((block + 1) * block_size, @findings.size)].count(
+      finding => finding is :awaited
+    )
+  }
   // Findings are scored in draw order, each once, up to the first that hasn't come back.
   claim @scored <= @findings.size and every turn in 0..@scored { @findings[turn] is not :awaited }
   claim @scored == @findings.size or @findings[@scored] is :awaited
@@ -58,6 +71,7 @@ pub fn Evidence.new(target: Target, risk: Risk) -> Evidence {
     inspected: 0,
     missing: 0,
     points: 0,
+    awaited_in_block: [],
     score: Score(target, risk),
     sample: Sample.empty(),
     scored: 0,
@@ -71,6 +85,8 @@ pub fn Evidence.await_next(edit self) {
   claim @findings == old @findings + [:awaited] and identical(@target, old @target)
   claim identical(@score, old @score)
 
+  if @findings.size % block_size == 0 { @awaited_in_block.push(0) }
+  @awaited_in_block[@findings.size / block_size] += 1
   @findings.push(:awaited)
 }
 
@@ -82,6 +98,7 @@ pub fn Evidence.add(edit self, turn: Int, finding: Finding) {
   claim identical(@target, old @target) and identical(@score.goal, old @score.goal)
 
   @findings[turn] = finding
+  @awaited_in_block[turn / block_size] -= 1
   @inspected += 1
   if finding is :missing { @missing += 1 }
   @points += earned(@target, finding)
@@ -92,6 +109,58 @@ pub fn Evidence.add(edit self, turn: Int, finding: Finding) {
     @sample.add(F64(points) / F64(@target.span()))
     @scored += 1
   }
+}
+
+// How many of the first `turns` findings are awaited.
+pub fn Evidence.awaited_in_first(self, turns: Size) -> Size {
+  require turns <= @findings.size
+
+  claim result == @findings[..turns].count(finding => finding is :awaited)
+  claim cost.steps() <= turns / block_size + block_size
+
+  blocks = turns / block_size
+  var count = 0
+  for block in 0..blocks {
+    invariant count == @findings[..block * block_size].count(finding => finding is :awaited)
+
+    count += @awaited_in_block[block]
+  }
+
+  count + @findings[blocks * block_size..turns].count(finding => finding is :awaited)
+}
+
+// Those of the drawn records whose findings are awaited, in draw order.
+pub fn Evidence.awaited_among(self, drawn: [Int]) -> List<Int> {
+  require drawn.size == @findings.size
+
+  claim result == records_awaited(drawn, @findings)
+  claim cost.steps() <= 2_000 * result.size + drawn.size / block_size + 10
+
+  var records = List<Int>()
+  for block, count in @awaited_in_block {
+    invariant records == records_awaited(drawn, @findings[..min(block * block_size, drawn.size)])
+    invariant cost.steps() <= 2_000 * records.size + block + 5
+
+    start = block * block_size
+    end = min(start + block_size, drawn.size)
+    if count == 0 {
+      proof none_awaited_after(drawn, @findings[..end], start)
+      continue
+    }
+
+    spec before = records.size
+    for turn in start..end {
+      invariant records == records_awaited(drawn, @findings[..turn])
+      invariant records.size
+        == before + @findings[start..turn].count(finding => finding is :awaited)
+      invariant cost.steps()
+        <= 2_000 * before + 100 * (records.size - before) + block + 6 + turn - start
+
+      if @findings[turn] is :awaited { records.push(drawn[turn]) }
+    }
+  }
+
+  records
 }
 
 // Being settled outright takes no chances, so it uses every finding, however early it came back.
@@ -108,6 +177,25 @@ pub fn Evidence.standing(self) -> Standing {
   if most + @missing * @target.span() < @target.needed { return :refuted }
   if most < @target.needed { return :too_many_missing }
   if @score.has_crossed() { :confirmed_by_score } else { :open }
+}
+
+// The drawn records whose findings haven't come back, in draw order.
+pub spec fn records_awaited(drawn: [Int], findings: [Finding]) -> [Int] {
+  if not (0 < findings.size <= drawn.size) { return [] }
+  turn = findings.size - 1
+  earlier = records_awaited(drawn, findings[..turn])
+  if findings[turn] is :awaited { earlier + [drawn[turn]] } else { earlier }
+}
+
+proof fn none_awaited_after(drawn: [Int], findings: [Finding], start: Int) {
+  require 0 <= start <= findings.size <= drawn.size
+  require findings[start..].count(finding => finding is :awaited) == 0
+
+  claim records_awaited(drawn, findings) == records_awaited(drawn, findings[..start])
+
+  if findings.size > start {
+    none_awaited_after(drawn, findings[..findings.size - 1], start)
+  }
 }
 
 // Whether the records could really have these values, starting with the drawn ones in draw order. A

@@ -46,14 +46,15 @@ fn keep_up(name: Str, started: MonotonicTime) {
   if Clock.monotonic() - started > 60s { panic("{name} took over a minute") }
 }
 
-// A full count in the order that the records are stored, which shows its progress as it goes.
+// A full count in the order that the records are stored, which shows its progress as it goes. The
+// option leads by one until the last record, so its claim stays open.
 fn show_progress(records: Int) {
   started = Clock.monotonic()
   var check = start(records, Claim.outnumbers("tie", 1, 1, 2), 0)
   for done, record in check.draw(records).sorted() {
     if check.advice() is not :count_everything { panic("a tie wasn't counted") }
     if check.forecast().to_inspect != records - done { panic("the forecast didn't count down") }
-    check.report(record, [record % 2 * 2 - 1])
+    check.report(record, [1 - record % 2 * 2])
     keep_up("showing progress", started)
   }
 
