@@ -62,6 +62,19 @@ test "a full count is never advised while the forecast is less work" {
   expect check.advice() == :stop_confirmed
 }
 
+test "one late finding doesn't start a full count, when the rest of the sample is back" {
+  var check = check_of(race(55), 1_000, 3)
+  expect check.advice() == :keep_going
+  inspect(edit check, 100, record => vote(record, 55))
+  batch = check.draw(500)
+  for record in batch[1..] { check.report(record, [vote(record, 55)]) }
+  expect check.forecast().to_inspect == 1 and check.undrawn() == 400
+  expect check.advice() == :keep_going
+
+  check.report(batch[0], [vote(batch[0], 55)])
+  expect check.advice() == :stop_confirmed
+}
+
 test "one claim that sampling won't settle is enough for a full count" {
   claims = each([race(50), race(90)], [race(90), race(50)])
   expect Check(Plan { records: 9_000, claims, risk: 0.05, seed: "1" }).advice() == :count_everything
