@@ -329,6 +329,11 @@ pub fn Check.advice(self) -> Advice {
     @undrawn() > 0 or @evidence.any(one => one.findings.has(:awaited))
   }
 
+  // Nobody is sent to a full count that's more work than the forecast.
+  claim if result is :count_everything {
+    @count_cost * F64(@undrawn() + @awaited().size) <= F64(@forecast().to_inspect)
+  }
+
   if @evidence.all(one => one.standing().is_confirmed()) { return :stop_confirmed }
   if @evidence.all(one => one.standing() is not :open) { return :stop_unconfirmed }
   should_count =

@@ -75,6 +75,23 @@ test "one late finding doesn't start a full count, when the rest of the sample i
   expect check.advice() == :stop_confirmed
 }
 
+type Percent = Int where 50 <= it <= 65
+type Turn = Int where 1 <= it <= 400
+
+// The first record stays awaited. With nothing scored, the forecast is the hopeful reading too.
+test "a full count is advised just when it's less work than the forecast, whatever is back" (
+  percent: Percent,
+  back: (Turn, Turn),
+) {
+  count_cost = each(0.1, 0.5, 0.9)
+  var check =
+    Check(Plan { records: 400, claims: [race(percent)], risk: 0.05, seed: "1", count_cost })
+  (first, end) = (min(back.0, back.1), max(back.0, back.1))
+  for turn, record in check.draw(end)[first..] { check.report(record, [turn % 2 * 2 - 1]) }
+  full_count = count_cost * F64(400 - (end - first))
+  expect (check.advice() is :count_everything) == (full_count <= F64(check.forecast().to_inspect))
+}
+
 test "one claim that sampling won't settle is enough for a full count" {
   claims = each([race(50), race(90)], [race(90), race(50)])
   expect Check(Plan { records: 9_000, claims, risk: 0.05, seed: "1" }).advice() == :count_everything
