@@ -336,9 +336,17 @@ pub fn Check.advice(self) -> Advice {
 
   if @evidence.all(one => one.standing().is_confirmed()) { return :stop_confirmed }
   if @evidence.all(one => one.standing() is not :open) { return :stop_unconfirmed }
-  should_count =
-    @evidence.any(one => one.standing() is :open and is_better_counted(one, @count_cost))
-  if should_count { :count_everything } else { :keep_going }
+  proof open_claim_has_a_record(self)
+  for at, one in @evidence {
+    invariant cost.steps() <= 100 * @evidence.size + at * (@steps_to_ask() - 100)
+
+    if one.standing() is :open and is_better_counted(one, @count_cost) {
+      proof forecast_is_enough_for(self, at)
+      return :count_everything
+    }
+  }
+
+  :keep_going
 }
 
 // Forecasts from the reported figures at first, and from the findings as they contradict those.
@@ -347,20 +355,18 @@ pub fn Check.forecast(self) -> Forecast {
   claim cost.steps() <= @evidence.size * @steps_to_ask()
   claim result.to_draw <= @undrawn() and result.to_draw <= result.to_inspect
   claim (result.to_inspect == 0) == @evidence.all(one => one.standing() is not :open)
+  claim covers(result, @evidence)
 
   var most = Forecast { to_inspect: 0, to_draw: 0 }
   for at, one in @evidence {
     invariant (most.to_inspect == 0) == @evidence[..at].all(done => done.standing() is not :open)
+    invariant covers(most, @evidence[..at])
 
     if one.standing() is not :open { continue }
-    end = one.scored + records_needed(one)
-    to_draw = max(end - one.findings.size, 0)
-    awaited = one.awaited_in_first(end - to_draw)
-
-    // The next finding to be scored is either awaited or not yet drawn.
-    prove awaited + to_draw >= 1
-    if awaited + to_draw > most.to_inspect {
-      most = Forecast { to_inspect: awaited + to_draw, to_draw }
+    needed = records_needed(one)
+    to_inspect = one.work_to_score(needed)
+    if to_inspect > most.to_inspect {
+      most = Forecast { to_inspect, to_draw: max(one.scored + needed - one.findings.size, 0) }
     }
   }
 
@@ -387,7 +393,34 @@ pub proof fn order_makes_no_difference(a: Check, b: Check) {
 
 // A caller may ask how things stand after every finding of a full count, so an answer can't take a
 // pass over the findings.
-spec fn Check.steps_to_ask(self) -> Int { 30_000 + @drawn().size / 1_000 }
+spec fn Check.steps_to_ask(self) -> Int { 30_000 + @drawn().size / 500 }
+
+proof fn open_claim_has_a_record(check: Check) {
+  require check.evidence.any(one => one.standing() is :open)
+
+  claim check.undrawn() > 0 or check.evidence.any(one => one.findings.has(:awaited))
+
+  prove every one in check.evidence {
+    if one.standing() is :open and check.undrawn() == 0 { one.findings.has(:awaited) }
+  }
+}
+
+// What one open claim weighs against a full count is no more than the whole check would.
+proof fn forecast_is_enough_for(check: Check, at: Int) {
+  require 0 <= at < check.evidence.size, check.evidence[at].standing() is :open
+
+  spec one = check.evidence[at]
+
+  claim check.undrawn() + check.awaited().size == one.target.records - one.inspected
+  claim F64(one.work_to_score(records_needed(one))) <= F64(check.forecast().to_inspect)
+}
+
+// Whether the forecast is enough work for each of these claims that's open.
+spec fn covers(work: Forecast, all: [Evidence]) -> Bool {
+  every one in all {
+    if one.standing() is :open { one.work_to_score(records_needed(one)) <= work.to_inspect }
+  }
+}
 
 // Whether these findings are for a drawn record, are in bounds, and are its first or a repeat.
 spec fn Check.can_accept(self, record: Int, findings: [Finding]) -> Bool {

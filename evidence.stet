@@ -111,8 +111,21 @@ pub fn Evidence.add(edit self, turn: Int, finding: Finding) {
   }
 }
 
+// How many records have to be inspected before `count` more are scored. A finding that came back
+// early is work that's already done.
+pub fn Evidence.work_to_score(self, count: Size) -> Size {
+  require 1 <= count <= @score.left
+
+  // The next finding to be scored is either awaited or not yet drawn.
+  claim 1 <= result <= count
+
+  end = @scored + count
+  drawn = min(end, @findings.size)
+  @awaited_in_first(drawn) + (end - drawn)
+}
+
 // How many of the first `turns` findings are awaited.
-pub fn Evidence.awaited_in_first(self, turns: Size) -> Size {
+fn Evidence.awaited_in_first(self, turns: Size) -> Size {
   require turns <= @findings.size
 
   claim result == @findings[..turns].count(finding => finding is :awaited)
@@ -181,6 +194,10 @@ pub fn Evidence.standing(self) -> Standing {
 
 // The drawn records whose findings haven't come back, in draw order.
 pub spec fn records_awaited(drawn: [Int], findings: [Finding]) -> [Int] {
+  claim if findings.size <= drawn.size {
+    result.size == findings.size - findings.count(finding => finding is not :awaited)
+  }
+
   if not (0 < findings.size <= drawn.size) { return [] }
   turn = findings.size - 1
   earlier = records_awaited(drawn, findings[..turn])

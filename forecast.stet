@@ -21,14 +21,21 @@ pub fn records_needed(evidence: Evidence) -> Size {
   records_needed_if(evidence, likely_shape(evidence))
 }
 
-// Whether sampling would take at least this share of the records that are left, even with the
-// benefit of the doubt. A full count is costly, so a run of bad luck mustn't start one.
+// Whether sampling would take at least this share of the records that haven't been inspected, even
+// with the benefit of the doubt. A full count is costly, so a run of bad luck mustn't start one.
 pub fn is_better_counted(evidence: Evidence, count_cost: F64) -> Bool {
   require evidence.score.left >= 1
 
-  limit = count_cost * F64(evidence.score.left)
-  F64(records_needed(evidence)) >= limit
-    and F64(records_needed_if(evidence, hopeful_shape(evidence))) >= limit
+  claim if result {
+    count_cost * F64(evidence.target.records - evidence.inspected)
+      <= F64(evidence.work_to_score(records_needed(evidence)))
+  }
+
+  claim cost.steps() <= 25_000 + evidence.findings.size / 500
+
+  limit = count_cost * F64(evidence.target.records - evidence.inspected)
+  F64(evidence.work_to_score(records_needed(evidence))) >= limit
+    and F64(evidence.work_to_score(records_needed_if(evidence, hopeful_shape(evidence)))) >= limit
 }
 
 // As near to the report as the findings allow. If it gave no spread, the values vary no more than
