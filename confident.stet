@@ -357,10 +357,14 @@ pub fn Check.forecast(self) -> Forecast {
   claim (result.to_inspect == 0) == @evidence.all(one => one.standing() is not :open)
   claim covers(result, @evidence)
 
+  // Nobody is told to wait for findings that aren't awaited.
+  claim result.to_inspect - result.to_draw <= @awaited().size
+
   var most = Forecast { to_inspect: 0, to_draw: 0 }
   for at, one in @evidence {
     invariant (most.to_inspect == 0) == @evidence[..at].all(done => done.standing() is not :open)
     invariant covers(most, @evidence[..at])
+    invariant most.to_inspect - most.to_draw <= @awaited().size
 
     if one.standing() is not :open { continue }
     needed = records_needed(one)
