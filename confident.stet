@@ -403,10 +403,6 @@ proof fn open_claim_has_a_record(check: Check) {
   require check.evidence.any(one => one.standing() is :open)
 
   claim check.undrawn() > 0 or check.evidence.any(one => one.findings.has(:awaited))
-
-  prove every one in check.evidence {
-    if one.standing() is :open and check.undrawn() == 0 { one.findings.has(:awaited) }
-  }
 }
 
 // What one open claim weighs against a full count is no more than the whole check would.

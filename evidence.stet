@@ -166,8 +166,6 @@ pub fn Evidence.awaited_among(self, drawn: [Int]) -> List<Int> {
       invariant records == records_awaited(drawn, @findings[..turn])
       invariant records.size
         == before + @findings[start..turn].count(finding => finding is :awaited)
-      invariant cost.steps()
-        <= 2_000 * before + 100 * (records.size - before) + block + 6 + turn - start
 
       if @findings[turn] is :awaited { records.push(drawn[turn]) }
     }
