@@ -50,7 +50,7 @@ demo/main.stet checks an election in rounds, with two claims and a full count.
 ## Claims
 A claim says that the average of a whole-number value is `:above`, `:at_least`, `:below` or `:at_most` a `threshold`, which may be `per` so many records. For values with fractions, use a smaller unit, such as cents.
 
-`reported` is the figure that's being checked, and the optional `spread` is the values' standard deviation. They only guide the bets and the forecast: if they're wrong, that costs work but adds no risk. Without a `spread`, early forecasts assume the widest one, and can be far too high.
+`reported` is the figure that's being checked, and the optional `spread` is the values' standard deviation. They only guide the bets and the forecast: if they're wrong, that costs work but adds no risk. Without a `spread`, early forecasts assume the widest one, and can be far too high. So can forecasts for values that are mostly alike but have a rare, very good one, even with the right `spread`.
 
 `Claim.outnumbers("Ada beats Bo", 9_800, 7_600, 20_000)` makes a claim from a reported tally and its total. Report 1 for a record that's for Ada, -1 for Bo, and 0 for both or neither. To check a winner, make one such claim for each rival.
 
@@ -73,7 +73,7 @@ A full count is advised when sampling looks like more work. The plan's `count_co
 The package reads no files, clock or randomness. To pick a check up later, or to let an observer repeat it, keep the plan, the number drawn and the findings. Start the same plan, draw that many, and report the findings again.
 
 ## What the risk limit needs from you
-- `records` counts every record that should exist, lost ones too, and `low` and `high` hold for all of them.
+- `records` counts every record that should exist, lost ones too, and `low` and `high` hold for all of them. If a true value is refused as out of bounds, the plan is wrong, and none of its verdicts can be trusted. The check won't stop you from going on.
 - The plan is fixed before the first draw, and its seed is chosen at random after the records are numbered. Starting again with a new seed is a second chance for a false claim.
 - The limit is for each claim. If any is false, the chance of `:stop_confirmed` is within it too. To limit the chance that *any* false claim is confirmed, divide the risk by the number of claims.
 
@@ -92,6 +92,7 @@ These hold for every plan, finding and order of calls. `stet prove` checks them.
 - A plan is accepted exactly when it keeps the limits in NOTES.md, and a check then keeps to all of it.
 - A finding is accepted exactly when its record was drawn, it has a value in bounds for each claim, and it's the record's first or a repeat. An accepted finding is never replaced, and a refused one changes nothing.
 - `awaited()` is just the drawn records that have no finding, in draw order. Each status has its own claim's name, score and standing.
+- You can ask how things stand after every finding. For each claim, `advice()` and `forecast()` take at most 30,000 steps, and one more for each 500 draws. `awaited()` also takes time for each record that it returns, and `statuses()` doesn't depend on the draws.
 
 **Draws**
 - No record is drawn twice, and each is one of the plan's records.
@@ -106,19 +107,20 @@ These hold for every plan, finding and order of calls. `stet prove` checks them.
 - If the claim is false, those records really do hold no more than the slack, whatever the missing ones held. The proof stops there, short of the risk limit itself.
 
 **Verdicts**
-- A claim is `:proved` exactly when it holds with the worst value for every uninspected and missing record, and `:refuted` exactly when it fails with the best. So a `:proved` claim is true and a `:refuted` one is false, whatever those records hold.
+- A claim is `:proved` exactly when it holds with the worst value for every uninspected and missing record, and `:refuted` exactly when it fails with the best. So a `:proved` claim is true and a `:refuted` one is false, whatever those records hold from `low` to `high`.
 - It has `:too_many_missing` exactly when only a missing record could save it.
 - Otherwise it's `:confirmed_by_score` if its score is at least 1 / risk, and `:open` if not.
 - The advice is `:stop_confirmed` exactly when every claim is proved or confirmed by its score. It's to go on or to count exactly when a claim is open, and then a record is left to inspect.
-- The forecast is 0 exactly when no claim is open, and never asks for more draws than there are records left.
+- A full count of the records that haven't been inspected is never advised if it's more work than the forecast.
+- The forecast is 0 exactly when no claim is open. It never asks for more draws than there are records left, or counts on more findings than are awaited.
 
 ## What's only tested
 - **The risk limit itself.** It follows from the proved bets by Ville's inequality, if the draws are random and rounding is negligible, and that step isn't proved. Tests check that no bet on a false claim is expected to gain, with values up to nearly the whole range of an Int and up to 2^56 records. They also work out the exact risk over every draw order of small sets of records, and count false confirmations in 6,000 longer runs.
 - That real seeds give every order about equally often.
 - That losing a record never helps a claim to be confirmed by its score.
 - That the bets are bold enough to confirm a true claim soon.
-- When a full count is advised, and that neither that nor the forecast depends on the order of findings.
-- The size of the forecast. In the tests it's within a quarter of the average work if the report and its spread are right. One check can easily take half or double that.
+- That a full count is advised when it should be, and that neither that nor the forecast depends on the order of findings.
+- The size of the forecast. For the tests' votes, fault rates and weights, it's within a quarter of the average work if the report and its spread are right. One check can easily take half or double that.
 - Which error a refusal gives, and the average and spread that `Claim.outnumbers` works out.
 
 No rule is left to a check at run time, apart from refusing a bad plan or finding.
