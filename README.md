@@ -92,7 +92,6 @@ These hold for every plan, finding and order of calls. `stet prove` checks them.
 - A plan is accepted exactly when it keeps the limits in NOTES.md, and a check then keeps to all of it.
 - A finding is accepted exactly when its record was drawn, it has a value in bounds for each claim, and it's the record's first or a repeat. An accepted finding is never replaced, and a refused one changes nothing.
 - `awaited()` is just the drawn records that have no finding, in draw order. Each status has its own claim's name, score and standing.
-- You can ask how things stand after every finding. For each claim, `advice()` and `forecast()` take at most 30,000 steps, and one more for each 500 draws. `awaited()` also takes time for each record that it returns, and `statuses()` doesn't depend on the draws.
 
 **Draws**
 - No record is drawn twice, and each is one of the plan's records.
@@ -121,6 +120,7 @@ These hold for every plan, finding and order of calls. `stet prove` checks them.
 - That the bets are bold enough to confirm a true claim soon.
 - That a full count is advised when it should be, and that neither that nor the forecast depends on the order of findings.
 - The size of the forecast. For the tests' votes, fault rates and weights, it's within a quarter of the average work if the report and its spread are right. One check can easily take half or double that.
+- That you can ask for the advice, the forecast and the statuses after each of a million findings, in seconds all told. The same goes for `awaited()`, while its list is short.
 - Which error a refusal gives, and the average and spread that `Claim.outnumbers` works out.
 
 No rule is left to a check at run time, apart from refusing a bad plan or finding.

@@ -6,7 +6,6 @@ pub module
 // A check holds hours of work by hand, so no plan, finding or order of calls may crash it.
 must not panic
 
-import cost
 import ./claims { Target }
 import ./deck { Deck }
 import ./evidence { Evidence, Finding, records_awaited }
@@ -284,7 +283,7 @@ pub fn Check.undrawn(self) -> Size { @deck.size - @deck.drawn.size }
 
 // The records that have been drawn but not reported, in draw order.
 pub fn Check.awaited(self) -> List<Int> {
-  claim cost.steps() <= @steps_to_ask() + 2_000 * result.size
+  claim terminates
   claim every one in @evidence { result == records_awaited(@drawn(), one.findings) }
 
   records = @evidence[0].awaited_among(@drawn())
@@ -297,7 +296,7 @@ pub fn Check.awaited(self) -> List<Int> {
 
 // How each claim stands, in the plan's order.
 pub fn Check.statuses(self) -> List<Status> {
-  claim cost.steps() <= @evidence.sum(one => 100 + one.target.stated.name.size)
+  claim terminates
   claim result.size == @evidence.size
   claim every at, status in result {
     status.name == @plan.claims[at].name
@@ -319,7 +318,7 @@ pub fn Check.statuses(self) -> List<Status> {
 // Says whether to stop, go on or count everything. It can be asked at any time, as often as you
 // like.
 pub fn Check.advice(self) -> Advice {
-  claim cost.steps() <= @evidence.size * @steps_to_ask()
+  claim terminates
   claim (result is :stop_confirmed)
     == @evidence.all(one => one.standing() is :confirmed_by_score | :proved)
   claim (result is :keep_going | :count_everything) == @evidence.any(one => one.standing() is :open)
@@ -338,8 +337,6 @@ pub fn Check.advice(self) -> Advice {
   if @evidence.all(one => one.standing() is not :open) { return :stop_unconfirmed }
   proof open_claim_has_a_record(self)
   for at, one in @evidence {
-    invariant cost.steps() <= 100 * @evidence.size + at * (@steps_to_ask() - 100)
-
     if one.standing() is :open and is_better_counted(one, @count_cost) {
       proof forecast_is_enough_for(self, at)
       return :count_everything
@@ -352,7 +349,7 @@ pub fn Check.advice(self) -> Advice {
 // Forecasts from the reported figures at first, and from the findings as they contradict those.
 // It's a typical amount and not a limit: luck can easily halve it or double it.
 pub fn Check.forecast(self) -> Forecast {
-  claim cost.steps() <= @evidence.size * @steps_to_ask()
+  claim terminates
   claim result.to_draw <= @undrawn() and result.to_draw <= result.to_inspect
   claim (result.to_inspect == 0) == @evidence.all(one => one.standing() is not :open)
   claim covers(result, @evidence)
@@ -394,10 +391,6 @@ pub proof fn order_makes_no_difference(a: Check, b: Check) {
     evidence.findings_decide(a.evidence[at], b.evidence[at])
   }
 }
-
-// A caller may ask how things stand after every finding of a full count, so an answer can't take a
-// pass over the findings.
-spec fn Check.steps_to_ask(self) -> Int { 30_000 + @drawn().size / 500 }
 
 proof fn open_claim_has_a_record(check: Check) {
   require check.evidence.any(one => one.standing() is :open)

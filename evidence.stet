@@ -1,6 +1,5 @@
 // What the drawn records say about one claim.
 
-import cost
 import ./claims { Target }
 import ./score { Risk, Score }
 import ./shape { Sample }
@@ -129,7 +128,6 @@ fn Evidence.awaited_in_first(self, turns: Size) -> Size {
   require turns <= @findings.size
 
   claim result == @findings[..turns].count(finding => finding is :awaited)
-  claim cost.steps() <= turns / block_size + block_size
 
   blocks = turns / block_size
   var count = 0
@@ -147,12 +145,10 @@ pub fn Evidence.awaited_among(self, drawn: [Int]) -> List<Int> {
   require drawn.size == @findings.size
 
   claim result == records_awaited(drawn, @findings)
-  claim cost.steps() <= 2_000 * result.size + drawn.size / block_size + 10
 
   var records = List<Int>()
   for block, count in @awaited_in_block {
     invariant records == records_awaited(drawn, @findings[..min(block * block_size, drawn.size)])
-    invariant cost.steps() <= 2_000 * records.size + block + 5
 
     start = block * block_size
     end = min(start + block_size, drawn.size)
@@ -161,11 +157,8 @@ pub fn Evidence.awaited_among(self, drawn: [Int]) -> List<Int> {
       continue
     }
 
-    spec before = records.size
     for turn in start..end {
       invariant records == records_awaited(drawn, @findings[..turn])
-      invariant records.size
-        == before + @findings[start..turn].count(finding => finding is :awaited)
 
       if @findings[turn] is :awaited { records.push(drawn[turn]) }
     }

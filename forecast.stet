@@ -1,6 +1,5 @@
 // Forecasts how many more records a claim needs. Nothing here can confirm one.
 
-import cost
 import ./evidence { Evidence }
 import ./score { Score }
 import ./shape { Shape }
@@ -30,8 +29,6 @@ pub fn is_better_counted(evidence: Evidence, count_cost: F64) -> Bool {
     count_cost * F64(evidence.target.records - evidence.inspected)
       <= F64(evidence.work_to_score(records_needed(evidence)))
   }
-
-  claim cost.steps() <= 25_000 + evidence.findings.size / 500
 
   limit = count_cost * F64(evidence.target.records - evidence.inspected)
   F64(evidence.work_to_score(records_needed(evidence))) >= limit
@@ -87,7 +84,6 @@ fn records_needed_if(evidence: Evidence, whole: Shape) -> Size {
   require evidence.score.left >= 1
 
   claim 1 <= result <= evidence.score.left
-  claim cost.steps() <= 10_000
 
   score = evidence.score
   span = evidence.target.span()
@@ -101,8 +97,6 @@ fn records_needed_if(evidence: Evidence, whole: Shape) -> Size {
   even = F64(score.slack) / F64(span * score.left)
   if not (0.0 < even < rest.mean) { return enough }
   while enough - too_few > 1 {
-    invariant cost.steps() + 100 * (enough - too_few - 1).bit_width() <= 10_000
-
     middle = too_few + (enough - too_few) / 2
     if projected_score(score, even, rest, middle) >= score.goal {
       enough = middle

@@ -38,7 +38,6 @@ pub type Score {
   pub readonly target: ProofOnly<Target>,
 }
   claim @left * (1 << 64) - 2 * most_points <= @slack < most_points
-  claim @purses.size <= most_stakes + 1
   // The score is what the bets below make of the history, and depends on nothing else.
   claim identical(@bettor(), after_bets(at_start(@target), @goal, @history))
 

@@ -54,6 +54,7 @@ fn show_progress(records: Int) {
   for done, record in check.draw(records).sorted() {
     if check.advice() is not :count_everything { panic("a tie wasn't counted") }
     if check.forecast().to_inspect != records - done { panic("the forecast didn't count down") }
+    if check.statuses()[0].standing is not :open { panic("a tie was settled early") }
     check.report(record, [1 - record % 2 * 2])
     keep_up("showing progress", started)
   }
