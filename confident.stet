@@ -123,6 +123,14 @@ pub type Check {
     (old @deck.drawn).is_prefix_of(@deck.drawn)
       and every at, one in old @evidence { keeps(one.findings, @evidence[at].findings) }
   }
+  // No claim is confirmed while the check holds a value that's outside its bounds.
+  claim every one in @evidence {
+    every finding in one.findings {
+      if finding is :value(value) and one.standing().is_confirmed() {
+        one.target.stated.low <= value <= one.target.stated.high
+      }
+    }
+  }
   // A record's finding comes back for all of the claims at once.
   claim every one in @evidence {
     every turn, finding in one.findings {
@@ -214,6 +222,23 @@ pub fn Check.report(edit self, record: Int, values: [Int]) fails FindingError {
   }
 
   @accept(record, values.map(value => Finding.value(value)))
+}
+
+// Gives a finding that has been looked at again, so its values are real, whatever the bounds say.
+pub fn Check.report_verified(edit self, record: Int, values: [Int]) fails FindingError {
+  // A real finding is never turned away, however bad it is.
+  claim if (old self).awaited().has(record) and values.size == @plan.claims.size { succeeds }
+
+  // A value that the plan ruled out never ends in a pass.
+  claim if succeeds {
+    every at, stated in @plan.claims {
+      if not (stated.low <= values[at] <= stated.high) {
+        not @statuses()[at].standing.is_confirmed() and @advice() is not :stop_confirmed
+      }
+    }
+  }
+
+  @report(record, values)
 }
 
 // Says that a drawn record can't be found or read. It counts as each claim's worst value.
