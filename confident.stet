@@ -65,7 +65,8 @@ FindingError is Shown {
       :not_drawn(record) => "record {record} hasn't been drawn"
       :value_count(record, expected) =>
         "record {record} needs {expected.with_noun("value", "values")}, one for each claim"
-      :out_of_bounds(record, name) => "record {record} is outside the bounds of \"{name}\""
+      :out_of_bounds(record, name) => "record {record} is outside the bounds of \"{name}\": "
+        + "look again, and use report_verified if the value is real"
       :conflict(record) => "record {record} already has a different finding"
     }
   }
@@ -198,18 +199,15 @@ pub fn Check.draw(edit self, count: Size) -> List<Int> {
 }
 
 // Gives what a drawn record holds: one value for each claim, in the plan's order. Findings may come
-// back in any order, and repeating one does no harm.
+// back in any order, and repeating one does no harm. A value that's out of bounds is refused, as it
+// may be a slip. If it's real, give it to `report_verified`.
 pub fn Check.report(edit self, record: Int, values: [Int]) fails FindingError {
   spec findings = values.map(value => Finding.value(value))
 
   claim terminates
-  claim succeeds == (old self).can_accept(record, findings)
-  claim if succeeds {
-    every at, one in @evidence {
-      one.target.stated.low <= values[at] <= one.target.stated.high
-    }
-  }
-
+  claim succeeds
+    == ((old self).can_accept(record, findings)
+      and every at, stated in @plan.claims { stated.low <= values[at] <= stated.high })
   claim if succeeds {
     has_accepted(old self, self, record, findings)
   } else {
@@ -224,8 +222,19 @@ pub fn Check.report(edit self, record: Int, values: [Int]) fails FindingError {
   @accept(record, values.map(value => Finding.value(value)))
 }
 
-// Gives a finding that has been looked at again, so its values are real, whatever the bounds say.
+// Gives a finding that has been looked at again. It's like `report`, but accepts any values. Each
+// claim whose value is out of bounds is `:bounds_broken` at once, and for good.
 pub fn Check.report_verified(edit self, record: Int, values: [Int]) fails FindingError {
+  spec findings = values.map(value => Finding.value(value))
+
+  claim terminates
+  claim succeeds == (old self).can_accept(record, findings)
+  claim if succeeds {
+    has_accepted(old self, self, record, findings)
+  } else {
+    identical(self, old self)
+  }
+
   // A real finding is never turned away, however bad it is.
   claim if (old self).awaited().has(record) and values.size == @plan.claims.size { succeeds }
 
@@ -238,7 +247,8 @@ pub fn Check.report_verified(edit self, record: Int, values: [Int]) fails Findin
     }
   }
 
-  @report(record, values)
+  if values.size != @evidence.size { fail :value_count(record, @evidence.size) }
+  @accept(record, values.map(value => Finding.value(value)))
 }
 
 // Says that a drawn record can't be found or read. It counts as each claim's worst value.
@@ -258,9 +268,7 @@ pub fn Check.report_missing(edit self, record: Int) fails FindingError {
 
 fn Check.accept(edit self, record: Int, findings: [Finding]) fails FindingError {
   require findings.size == @evidence.size
-  proved require every at, one in @evidence {
-    findings[at] is not :awaited and evidence.is_allowed(one.target, findings[at])
-  }
+  proved require every finding in findings { finding is not :awaited }
 
   claim succeeds == (old self).can_accept(record, findings)
   claim if succeeds {
@@ -287,7 +295,6 @@ fn add_to_each(edit all: List<Evidence>, turn: Int, findings: [Finding]) {
     0 <= turn < one.findings.size
       and one.findings[turn] is :awaited
       and findings[at] is not :awaited
-      and evidence.is_allowed(one.target, findings[at])
   }
 
   claim all.size == old all.size
@@ -327,6 +334,13 @@ pub fn Check.statuses(self) -> List<Status> {
     status.name == @plan.claims[at].name
       and status.standing == @evidence[at].standing()
       and identical(status.score, @evidence[at].score.value)
+  }
+
+  // A claim's bounds are broken exactly when one of its own values is outside them.
+  claim every at, stated in @plan.claims {
+    (result[at].standing is :bounds_broken) == @evidence[at].findings.any(
+      finding => finding is :value(value) and not (stated.low <= value <= stated.high)
+    )
   }
 
   claim every status in result {
@@ -440,11 +454,11 @@ spec fn covers(work: Forecast, all: [Evidence]) -> Bool {
   }
 }
 
-// Whether these findings are for a drawn record, are in bounds, and are its first or a repeat.
+// Whether these findings are for a drawn record, are one for each claim, and are its first or a
+// repeat.
 spec fn Check.can_accept(self, record: Int, findings: [Finding]) -> Bool {
   turn = @deck.turn_of(record) else return false
   findings.size == @evidence.size
-    and (every at, one in @evidence { evidence.is_allowed(one.target, findings[at]) })
     and ((every one in @evidence { one.findings[turn] is :awaited })
       or every at, one in @evidence { one.findings[turn] == findings[at] })
 }

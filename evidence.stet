@@ -4,6 +4,7 @@ import ./claims { Target }
 import ./score { Risk, Score }
 import ./shape { Sample }
 
+// A value is kept as it was given, even if it's outside the bounds.
 pub type Finding = awaited | missing | value(Int)
 
 pub type Standing =
@@ -17,6 +18,8 @@ pub type Standing =
   | refuted
   // It may be true, but can't be while the missing records count as the worst value.
   | too_many_missing
+  // A real value is outside its bounds, which every other standing relies on. This is final.
+  | bounds_broken
 
 pub fn Standing.is_confirmed(self) -> Bool { self is :confirmed_by_score | :proved }
 
@@ -32,6 +35,7 @@ pub type Evidence {
   pub readonly inspected: Size,
   pub readonly missing: Size,
   points: i128,
+  has_broken_bounds: Bool,
   // How many haven't come back, in each block of turns.
   awaited_in_block: List<Int>,
   // These have been given the first `scored` findings. Later ones wait for those drawn before them.
@@ -40,7 +44,7 @@ pub type Evidence {
   pub readonly scored: Size,
 }
   claim @findings.size <= @target.records
-  claim every finding in @findings { is_allowed(@target, finding) }
+  claim @has_broken_bounds == @findings.any(finding => breaks_bounds(@target, finding))
   claim @inspected == @findings.count(finding => finding is not :awaited)
   claim @missing == @findings.count(finding => finding is :missing)
   claim @points == @findings.sum(finding => earned(@target, finding))
@@ -70,6 +74,7 @@ pub fn Evidence.new(target: Target, risk: Risk) -> Evidence {
     inspected: 0,
     missing: 0,
     points: 0,
+    has_broken_bounds: false,
     awaited_in_block: [],
     score: Score(target, risk),
     sample: Sample.empty(),
@@ -90,8 +95,7 @@ pub fn Evidence.await_next(edit self) {
 }
 
 pub fn Evidence.add(edit self, turn: Int, finding: Finding) {
-  require 0 <= turn < @findings.size, @findings[turn] is :awaited
-  require finding is not :awaited, is_allowed(@target, finding)
+  require 0 <= turn < @findings.size, @findings[turn] is :awaited, finding is not :awaited
 
   claim @findings == (old @findings).with_item_at(turn, finding)
   claim identical(@target, old @target) and identical(@score.goal, old @score.goal)
@@ -100,6 +104,7 @@ pub fn Evidence.add(edit self, turn: Int, finding: Finding) {
   @awaited_in_block[turn / block_size] -= 1
   @inspected += 1
   if finding is :missing { @missing += 1 }
+  if breaks_bounds(@target, finding) { @has_broken_bounds = true }
   @points += earned(@target, finding)
 
   while @scored < @findings.size and @findings[@scored] is not :awaited {
@@ -169,13 +174,15 @@ pub fn Evidence.awaited_among(self, drawn: [Int]) -> List<Int> {
 
 // Being settled outright takes no chances, so it uses every finding, however early it came back.
 pub fn Evidence.standing(self) -> Standing {
-  claim (result is :proved) == (@points >= @target.needed)
+  claim (result is :bounds_broken) == @has_broken_bounds
+  claim (result is :proved) == (not @has_broken_bounds and @points >= @target.needed)
   claim if result is :confirmed_by_score { @score.value >= @score.goal }
   claim if @score.value >= @score.goal { result is not :open }
 
   // Once every record has been inspected, there's always an answer.
   claim if @inspected == @target.records { result is not :open }
 
+  if @has_broken_bounds { return :bounds_broken }
   most = @points + (@target.records - @inspected) * @target.span()
   if @points >= @target.needed { return :proved }
   if most + @missing * @target.span() < @target.needed { return :refuted }
@@ -187,6 +194,10 @@ pub fn Evidence.standing(self) -> Standing {
 pub spec fn records_awaited(drawn: [Int], findings: [Finding]) -> [Int] {
   claim if findings.size <= drawn.size {
     result.size == findings.size - findings.count(finding => finding is not :awaited)
+  }
+
+  claim every record in result {
+    any turn, finding in findings { finding is :awaited and drawn.get(turn) == record }
   }
 
   if not (0 < findings.size <= drawn.size) { return [] }
@@ -232,8 +243,10 @@ pub proof fn settles_rightly(evidence: Evidence, truth: [Int]) {
 
 // A claim is settled as soon as it can be. It's proved if it holds with the worst value in place of
 // every unseen one, and refuted if it fails with the best. It has too many missing if it takes a
-// missing record to save it.
+// missing record to save it. Broken bounds outrank all three.
 pub proof fn settles_promptly(evidence: Evidence) {
+  require evidence.standing() is not :bounds_broken
+
   spec stated = evidence.target.stated
   spec wants_high = stated.average is :above | :at_least
   spec best = if wants_high { stated.high } else { stated.low }
@@ -266,6 +279,8 @@ spec fn filled(finding: Finding, uninspected: Int, missing: Int) -> Int {
 }
 
 proof fn filling_decides(evidence: Evidence, uninspected: Int, missing: Int) {
+  require not evidence.has_broken_bounds
+
   spec target = evidence.target
 
   claim is_true_with(evidence, uninspected, missing)
@@ -283,6 +298,8 @@ proof fn filling_decides(evidence: Evidence, uninspected: Int, missing: Int) {
 }
 
 proof fn filling_adds_up(target: Target, findings: [Finding], uninspected: Int, missing: Int) {
+  require every finding in findings { not breaks_bounds(target, finding) }
+
   spec total = findings.sum(finding => filled(finding, uninspected, missing))
   spec awaited = findings.size - findings.count(finding => finding is not :awaited)
 
@@ -344,15 +361,16 @@ proof fn findings_bound_truth(target: Target, findings: [Finding], truth: [Int])
   }
 }
 
-pub fn is_allowed(target: Target, finding: Finding) -> Bool {
-  if finding is :value(value) { target.allows(value) } else { true }
+fn breaks_bounds(target: Target, finding: Finding) -> Bool {
+  finding is :value(value) and not target.allows(value)
 }
 
 fn earned(target: Target, finding: Finding) -> i128 {
-  // A missing record earns what the worst value does, which is never more than any other.
-  claim if finding is :missing {
+  // A missing record earns what the worst value does, which is never more than any other. So does a
+  // value that's beyond either bound.
+  claim if finding is :missing or breaks_bounds(target, finding) {
     result == min(target.points(target.stated.low), target.points(target.stated.high))
   }
 
-  if finding is :value(value) { target.points(value) } else { 0 }
+  if finding is :value(value) and target.allows(value) { target.points(value) } else { 0 }
 }

@@ -12,15 +12,10 @@ const overcharge = Claim {
   reported: 0.0,
 }
 
-// The most that a caller can do with a value that's real.
-fn report_real(edit check: Check, record: Int, values: [Int]) {
-  check.report(record, values) catch :out_of_bounds(_, _) { check.report_missing(record) }
-}
-
 test "one invoice that's overcharged by a million stops the claim from being confirmed" {
   var check = check_of(overcharge, 1_000, 1)
   for record in check.draw(1_000) {
-    report_real(edit check, record, [if record == 906 { 1_000_000 } else { 0 }])
+    check.report_verified(record, [if record == 906 { 1_000_000 } else { 0 }])
   }
 
   expect not check.statuses()[0].standing.is_confirmed()
@@ -33,7 +28,7 @@ test "no sample that finds an invoice overcharged by 5,000 ends in a pass" {
     var check = check_of(overcharge, 10_000, seed)
     while check.advice() is :keep_going {
       record = check.draw(1)[0]
-      report_real(edit check, record, [if record % 50 == 0 { 5_000 } else { 0 }])
+      check.report_verified(record, [if record % 50 == 0 { 5_000 } else { 0 }])
     }
 
     if check.drawn().any(record => record % 50 == 0) {
@@ -68,7 +63,7 @@ test "a claim is never confirmed once any real value has been found outside its 
   var check = check_of(claim_about(average, threshold), records.size), has_found_one = false
   for number in check.draw(records.size).sorted_by(number => records[number].delay) {
     value = records[number].value()
-    report_real(edit check, number, [value])
+    check.report_verified(number, [value])
     if not (-1 <= value <= 2) { has_found_one = true }
     if has_found_one {
       expect not check.statuses()[0].standing.is_confirmed()
