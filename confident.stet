@@ -431,6 +431,19 @@ pub proof fn order_makes_no_difference(a: Check, b: Check) {
   }
 }
 
+// A claim's status rests on its own findings alone, whatever other claims are checked with it, and
+// whatever their values do to their bounds.
+pub proof fn claims_stand_alone(a: Check, in_a: Int, b: Check, in_b: Int) {
+  require 0 <= in_a < a.plan.claims.size, 0 <= in_b < b.plan.claims.size
+  require identical(a.plan.claims[in_a], b.plan.claims[in_b])
+  require a.plan.records == b.plan.records, identical(a.plan.risk, b.plan.risk)
+  require a.evidence[in_a].findings == b.evidence[in_b].findings
+
+  claim identical(a.statuses()[in_a], b.statuses()[in_b])
+
+  evidence.findings_decide(a.evidence[in_a], b.evidence[in_b])
+}
+
 proof fn open_claim_has_a_record(check: Check) {
   require check.evidence.any(one => one.standing() is :open)
 

@@ -201,3 +201,30 @@ test "a claim is never confirmed once any real value has been found outside its 
     }
   }
 }
+
+test "broken bounds score as a missing record, and leave another claim as if it were alone" (
+  average: Comparison,
+  threshold: Small,
+  records: Records,
+) {
+  (breakable, other) = (claim_about(average, threshold), claim_about(:above, 0))
+  var both = start([breakable, other], records.size)
+  var lossy = start([breakable], records.size), alone = start([other], records.size)
+  order = both.draw(records.size)
+  expect lossy.draw(records.size) == order and alone.draw(records.size) == order
+  for number in order.sorted_by(number => records[number].delay) {
+    (value, usual) = (records[number].value(), records[number].usual)
+    both.report_verified(number, [value, usual])
+    if -1 <= value <= 2 { lossy.report(number, [value]) } else { lossy.report_missing(number) }
+    alone.report(number, [usual])
+    expect both.statuses()[0].score == lossy.statuses()[0].score
+    expect both.statuses()[1] == alone.statuses()[0]
+    if standings(both)[0] is :bounds_broken {
+      expect both.forecast() == alone.forecast()
+      expect both.advice()
+        == if alone.advice() is :stop_confirmed { :stop_unconfirmed } else { alone.advice() }
+    } else {
+      expect both.statuses()[0] == lossy.statuses()[0]
+    }
+  }
+}

@@ -10,6 +10,11 @@ type Records = List<Record> where 1 <= it.size <= 40
 
 fn Record.is_lost(self) -> Bool { @luck % 8 == 7 }
 
+// A stretch of 3 takes a few records out of bounds, on either side. A 0 stays as it is.
+fn Record.real(self, stretch: Int) -> Int {
+  if @luck % 8 == 1 { @value * stretch } else { @value }
+}
+
 // A threshold or a reported average, in quarters.
 type Quarters = Int where -4 <= it <= 8
 data Statement { average: Comparison, threshold: Quarters, reported: Quarters }
@@ -29,8 +34,14 @@ fn start(statement: Statement, records: Int, risk: F64, unit: Int = 1) -> Check 
   Check(Plan { records, claims: [stated], risk, seed: "dice" })
 }
 
-fn send(edit check: Check, number: Int, record: Record) {
-  if record.is_lost() { check.report_missing(number) } else { check.report(number, [record.value]) }
+fn send(edit check: Check, number: Int, record: Record, stretch: Int = 1) {
+  if record.is_lost() { return check.report_missing(number) }
+  value = record.real(stretch)
+  if -1 <= value <= 2 {
+    check.report(number, [value])
+  } else {
+    check.report_verified(number, [value])
+  }
 }
 
 fn Statement.holds(self, values: [Int]) -> Bool {
@@ -54,7 +65,9 @@ fn plain_standing(
   records: [Record],
   seen: Set<Int>,
   has_crossed: Bool,
+  stretch: Int,
 ) -> Standing {
+  if seen.any(number => not (-1 <= records[number].real(stretch) <= 2)) { return :bounds_broken }
   (best, worst) = statement.extremes()
   if statement.holds(filled(records, seen, worst, worst)) { return :proved }
   if not statement.holds(filled(records, seen, best, best)) { return :refuted }
@@ -78,6 +91,7 @@ test "late findings give the same scores as prompt ones, and the standings of a 
   statement: Statement,
   records: Records,
 ) {
+  stretch = each(1, 3)
   var late = start(statement, records.size, 0.25), prompt = start(statement, records.size, 0.25)
   order = late.draw(records.size)
 
@@ -85,24 +99,24 @@ test "late findings give the same scores as prompt ones, and the standings of a 
   var scores: List<F64> = [1.0]
   for number in order {
     expect prompt.draw(1) == [number]
-    send(edit prompt, number, records[number])
+    send(edit prompt, number, records[number], stretch)
     scores.push(prompt.statuses()[0].score)
   }
 
   var seen = Set<Int>()
   for number in order.sorted_by(number => records[number].delay) {
-    send(edit late, number, records[number])
+    send(edit late, number, records[number], stretch)
     seen.add(number)
     score = scores[order.find_where(drawn => not seen.has(drawn)) else order.size]
     status = late.statuses()[0]
     expect status.score == score
-    expect status.standing == plain_standing(statement, records, seen, score >= 4.0)
+    expect status.standing == plain_standing(statement, records, seen, score >= 4.0, stretch)
     expect late.awaited() == order.filter(drawn => not seen.has(drawn))
 
     // The forecast and the advice don't depend on the order either, or on repeats.
     var again = start(statement, records.size, 0.25)
     for drawn in again.draw(records.size) + order {
-      if seen.has(drawn) { send(edit again, drawn, records[drawn]) }
+      if seen.has(drawn) { send(edit again, drawn, records[drawn], stretch) }
     }
 
     expect late.forecast() == again.forecast() and late.advice() == again.advice()
