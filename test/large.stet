@@ -77,6 +77,27 @@ fn ask_what_is_awaited(records: Int) {
   Console.print("asked what's awaited after each of {records.with_commas()} draws")
 }
 
+// Each finding breaks the second claim's bounds, until the last, which breaks the first's instead.
+fn break_the_bounds(records: Int) {
+  started = Clock.monotonic()
+  tie = Claim.outnumbers("tie", 1, 1, 2)
+  var check = Check(Plan { records, claims: [tie, tie], risk: 0.05, seed: "0" })
+  order = check.draw(records)
+  for record in reverse order[1..] {
+    check.report_verified(record, [0, Int.max_value() - record])
+    if check.statuses()[1].standing is not :bounds_broken { panic("the bounds weren't broken") }
+    if check.advice() is not :count_everything { panic("the other claim wasn't counted") }
+    keep_up("breaking the bounds", started)
+  }
+
+  check.report_verified(order[0], [Int.min_value(), 0])
+  if check.statuses().any(status => status.standing is not :bounds_broken) {
+    panic("the last value didn't leave both claims broken")
+  }
+
+  Console.print("took {records.with_commas()} findings that were out of bounds")
+}
+
 fn sample_the_most_records() {
   var check = start(1 << 56, Claim.outnumbers("one percent", 505, 495, 1_000), 0)
   while check.advice() is :keep_going {
@@ -123,5 +144,6 @@ fn main() {
   count_everything(2_000_001)
   show_progress(1_000_000)
   ask_what_is_awaited(1_000_000)
+  break_the_bounds(1_000_000)
   sample_the_most_records()
 }
