@@ -59,21 +59,27 @@ A claim says that the average of a whole-number value is `:above`, `:at_least`, 
 |-|-|
 | `Check(plan)` | Starts a check, or fails with a `PlanError`. |
 | `draw(count)` | Returns the next records' numbers, which count from 0. There are fewer if they run out. |
-| `report(record, values)` | Takes a drawn record's value for each claim, or fails with a `FindingError`. Findings may come in any order. One may be repeated, but not changed. |
+| `report(record, values)` | Takes a drawn record's value for each claim, or fails with a `FindingError`. Findings may come in any order. One may be repeated, but not changed. A value that's out of bounds is refused, as it may be a slip. |
+| `report_verified(record, values)` | The same, for a finding that you've looked at again. It accepts any whole numbers, and one that's outside its claim's bounds makes that claim `:bounds_broken`. |
 | `report_missing(record)` | Counts a record that can't be found as each claim's worst value. |
 | `advice()` | `:stop_confirmed`, `:stop_unconfirmed`, `:keep_going` or `:count_everything`. |
 | `forecast()` | How many records are likely to be left `to_inspect`, and how many of those `to_draw`. |
 | `statuses()` | Each claim's `name`, `score` and `standing`. |
 | `drawn()`, `undrawn()`, `awaited()` | The records drawn so far, how many are left, and those that still need a finding. |
 
-A standing is `:open`, `:confirmed_by_score`, `:proved` (true whatever the other records hold), `:refuted` (false whatever they hold) or `:too_many_missing`. Its `is_confirmed()` covers the second and third.
+A standing is `:open`, `:confirmed_by_score`, `:proved` (true whatever the other records hold), `:refuted` (false whatever they hold), `:too_many_missing` or `:bounds_broken`. Its `is_confirmed()` covers the second and third.
+
+A claim is `:bounds_broken` as soon as a verified value is below its `low` or above its `high`, even if it was `:proved` or `:refuted`. That's final: the claim is never confirmed, and asks for no more work. The other claims go on being checked, and once none is open the advice is `:stop_unconfirmed`.
+
+The forecast doesn't read the values of findings that are waiting for an earlier record, so it can jump when a late record comes back.
 
 A full count is advised when sampling looks like more work. The plan's `count_cost` says how the work for a record in a full count compares with that for a drawn one, and is 0.5 by default.
 
-The package reads no files, clock or randomness. To pick a check up later, or to let an observer repeat it, keep the plan, the number drawn and the findings. Start the same plan, draw that many, and report the findings again.
+The package reads no files, clock or randomness. To pick a check up later, or to let an observer repeat it, keep the plan, the number drawn and the findings. Start the same plan, draw that many, and report the findings again, using `report_verified` for any that are out of bounds.
 
 ## What the risk limit needs from you
-- `records` counts every record that should exist, lost ones too, and `low` and `high` hold for all of them. If a true value is refused as out of bounds, the plan is wrong, and none of its verdicts can be trusted. The check won't stop you from going on.
+- `records` counts every record that should exist, lost ones too, and `low` and `high` hold for all of them. The check knows of broken bounds only through `report_verified`, and can't see them in records that it doesn't draw, or whose findings you stop waiting for.
+- If a value is refused as out of bounds, look again, and give it to `report_verified` if it's real. **Never enter such a record as missing, or as the nearest bound.** That hides it from the check, which can then confirm a false claim.
 - The plan is fixed before the first draw, and its seed is chosen at random after the records are numbered. Starting again with a new seed is a second chance for a false claim.
 - The limit is for each claim. If any is false, the chance of `:stop_confirmed` is within it too. To limit the chance that *any* false claim is confirmed, divide the risk by the number of claims.
 
@@ -90,7 +96,7 @@ These hold for every plan, finding and order of calls. `stet prove` checks them.
 **Calls**
 - No call panics or loops forever. That leaves out running out of memory, as a draw of billions of records would. `draw` takes a `Size`, so keeping its count from being negative is up to your own code.
 - A plan is accepted exactly when it keeps the limits in NOTES.md, and a check then keeps to all of it.
-- A finding is accepted exactly when its record was drawn, it has a value in bounds for each claim, and it's the record's first or a repeat. An accepted finding is never replaced, and a refused one changes nothing.
+- A finding is accepted exactly when its record was drawn, it has a value for each claim, and it's the record's first or a repeat. `report` also needs each value to be in bounds, and then it records the same finding as `report_verified` would. An accepted finding is never replaced, and a refused one changes nothing.
 - `awaited()` is just the drawn records that have no finding, in draw order. Each status has its own claim's name, score and standing.
 
 **Draws**
@@ -99,14 +105,16 @@ These hold for every plan, finding and order of calls. `stet prove` checks them.
 - Each record that's left is drawn by exactly one remainder of the next hash. The proof stops there: that those remainders are equally likely rests on SHA-256 and on your seed.
 
 **Scores**
-- Findings are given to the score in draw order, each once, up to the first that's still awaited. A missing record is given as the worst value.
+- Findings are given to the score in draw order, each once, up to the first that's still awaited. A missing record is given as the worst value, and so is a value beyond either bound.
 - Two checks of one plan that have drawn as many records, and hold the same findings, have the same statuses, whatever order the findings came in.
+- A claim's score and standing depend only on that claim, its own findings, the number of records and the risk. So one claim's broken bounds don't change another's.
 - The bettor starts with 1, to within 10^-12, and never stakes more than she has, whatever was reported.
 - Until the score reaches 1 / risk, each unit that's staked on a record pays `points * left / slack`, in floating point. There `points` is how far its value is from the worst, `left` is how many records haven't been scored, and `slack` is the most points that they can hold if the claim is false. With no slack there's no bet.
-- If the claim is false, those records really do hold no more than the slack, whatever the missing ones held. The proof stops there, short of the risk limit itself.
+- If the claim is false and its bounds hold, those records really do hold no more than the slack, whatever the missing ones held. The proof stops there, short of the risk limit itself.
 
 **Verdicts**
-- A claim is `:proved` exactly when it holds with the worst value for every uninspected and missing record, and `:refuted` exactly when it fails with the best. So a `:proved` claim is true and a `:refuted` one is false, whatever those records hold from `low` to `high`.
+- A claim is `:bounds_broken` exactly when a value outside its bounds has been accepted for it. So from then on it's never confirmed, whatever was found before or is found after.
+- Any other claim is `:proved` exactly when it holds with the worst value for every uninspected and missing record, and `:refuted` exactly when it fails with the best. So a `:proved` claim is true and a `:refuted` one is false, whatever those records hold from `low` to `high`.
 - It has `:too_many_missing` exactly when only a missing record could save it.
 - Otherwise it's `:confirmed_by_score` if its score is at least 1 / risk, and `:open` if not.
 - The advice is `:stop_confirmed` exactly when every claim is proved or confirmed by its score. It's to go on or to count exactly when a claim is open, and then a record is left to inspect.
@@ -116,11 +124,12 @@ These hold for every plan, finding and order of calls. `stet prove` checks them.
 ## What's only tested
 - **The risk limit itself.** It follows from the proved bets by Ville's inequality, if the draws are random and rounding is negligible, and that step isn't proved. Tests check that no bet on a false claim is expected to gain, with values up to nearly the whole range of an Int and up to 2^56 records. They also work out the exact risk over every draw order of small sets of records, and count false confirmations in 6,000 longer runs.
 - That real seeds give every order about equally often.
-- That losing a record never helps a claim to be confirmed by its score.
+- That losing a record whose value is in bounds never helps a claim to be confirmed by its score.
 - That the bets are bold enough to confirm a true claim soon.
 - That a full count is advised when it should be, and that neither that nor the forecast depends on the order of findings.
+- That a claim with broken bounds adds nothing to the forecast for the others.
 - The size of the forecast. For the tests' votes, fault rates and weights, it's within a quarter of the average work if the report and its spread are right. One check can easily take half or double that.
 - That you can ask for the advice, the forecast and the statuses after each of a million findings, in seconds all told. The same goes for `awaited()`, while its list is short.
-- Which error a refusal gives, and the average and spread that `Claim.outnumbers` works out.
+- Which error a refusal gives and what its text says, and the average and spread that `Claim.outnumbers` works out.
 
 No rule is left to a check at run time, apart from refusing a bad plan or finding.
