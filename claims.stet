@@ -18,10 +18,13 @@ pub data Claim {
   // The values' standard deviation, if it's known. Otherwise it's taken to be as wide as the bounds
   // allow, and so is one that's wider.
   spread: F64? = none,
+  // The value that's on file for each record, in the records' order. Findings that agree with it
+  // build the score. It's never trusted, so a wrong one adds no risk either.
+  recorded: List<Int>? = none,
 }
 
 // What's wrong with a claim.
-pub type Flaw = bounds | per | reported | spread | tally
+pub type Flaw = bounds | per | reported | spread | tally | recorded
 
 Flaw is Shown {
   fn text(self) -> Text {
@@ -31,13 +34,20 @@ Flaw is Shown {
       :reported => "the reported average must be from low to high"
       :spread => "the spread must be finite, and not negative"
       :tally => "the counts can't be negative, and must fit in a total of at least 1"
+      :recorded => "the recorded list must have one value for each record, each from low to high"
     }
   }
 }
 
 // Claims that more records are for one option than for its rival, given the reported tally. A
 // record's value is 1 if it's for the option, -1 if it's for the rival, and 0 for both or neither.
-pub fn Claim.outnumbers(name: Str, count: Int, rival: Int, out_of: Int) -> Claim fails Flaw {
+pub fn Claim.outnumbers(
+  name: Str,
+  count: Int,
+  rival: Int,
+  out_of: Int,
+  take recorded: List<Int>? = none,
+) -> Claim fails Flaw {
   claim fails == (count < 0 or rival < 0 or out_of < 1 or count + rival > out_of)
   claim if succeeds {
     result.name == name
@@ -46,6 +56,7 @@ pub fn Claim.outnumbers(name: Str, count: Int, rival: Int, out_of: Int) -> Claim
       and result.high == 1
       and result.average == :above
       and result.threshold == 0
+      and result.recorded == old recorded
   }
 
   if count < 0 or rival < 0 or out_of < 1 or count > out_of - rival { fail :tally }
@@ -59,6 +70,7 @@ pub fn Claim.outnumbers(name: Str, count: Int, rival: Int, out_of: Int) -> Claim
     threshold: 0,
     reported: lead,
     spread: variance.sqrt(),
+    recorded,
   }
 }
 
@@ -84,6 +96,7 @@ pub type Target {
   pub readonly needed: i128,
 }
   claim @stated.low < @stated.high and @stated.per >= 1
+  claim list_fits(@stated, @records)
   claim @needed == points_needed(@stated, @records)
   claim -most_points <= @needed <= most_points
 
@@ -94,16 +107,33 @@ pub spec fn makes_sense(stated: Claim) -> Bool {
     and if stated.spread is some(spread) { spread.is_finite() and spread >= 0.0 } else { true }
 }
 
-pub fn Target.new(stated: Claim, records: Size) -> Target fails Flaw {
+pub spec fn list_fits(stated: Claim, records: Int) -> Bool {
+  list = stated.recorded else return true
+  list.size == records and every value in list { stated.low <= value <= stated.high }
+}
+
+// Looks for a flaw in anything but the claim's list.
+pub fn check_figures(stated: Claim) fails Flaw {
   claim succeeds == makes_sense(stated)
-  claim if succeeds {
-    identical(result.stated, stated) and result.records == records
-  }
 
   if stated.low >= stated.high { fail :bounds }
   if stated.per < 1 { fail :per }
   if not (F64(stated.low) <= stated.reported <= F64(stated.high)) { fail :reported }
   if stated.spread is some(spread) and not (spread.is_finite() and spread >= 0.0) { fail :spread }
+}
+
+pub fn Target.new(stated: Claim, records: Size) -> Target fails Flaw {
+  claim succeeds == (makes_sense(stated) and list_fits(stated, records))
+  claim if succeeds {
+    identical(result.stated, stated) and result.records == records
+  }
+
+  check_figures(stated)
+  if stated.recorded is some(list) {
+    if list.size != records { fail :recorded }
+    if not list.all(value => stated.low <= value <= stated.high) { fail :recorded }
+  }
+
   Target { stated, records, needed: points_needed(stated, records) }
 }
 

@@ -145,6 +145,7 @@ pub fn Check.new(plan: Plan) -> Check fails PlanError {
     == (1 <= plan.records <= 1 << 56
       and plan.claims.size >= 1
       and (every stated in plan.claims { claims.makes_sense(stated) })
+      and (every stated in plan.claims { claims.list_fits(stated, plan.records) })
       and 0.0 < plan.risk < 1.0
       and (1.0 / plan.risk).is_finite()
       and not plan.seed.is_blank()
@@ -159,6 +160,11 @@ pub fn Check.new(plan: Plan) -> Check fails PlanError {
 
   // A seed that was left blank would give an order that anyone could have known in advance.
   if plan.seed.is_blank() { fail :no_seed }
+
+  // A list is judged by its claim's bounds, so the other flaws come first.
+  for stated in plan.claims {
+    claims.check_figures(stated) catch flaw { fail :bad_claim(stated.name, flaw) }
+  }
 
   var all = List<Evidence>()
   for stated in plan.claims {

@@ -14,6 +14,17 @@ pub fn vote(record: Int, percent: Int) -> Int {
   if record % 100 < percent { 1 } else { -1 }
 }
 
+// The value of a ballot, if the first `count` are for Ada and the rest are for Bo.
+pub fn ballot(record: Int, count: Int) -> Int {
+  if record < count { 1 } else { -1 }
+}
+
+// The claim that Ada outnumbers Bo, from a tally and a list that both give her `count`.
+pub fn ada_has(count: Int, out_of: Size) -> Claim {
+  recorded = List.filled_by(out_of, record => ballot(record, count))
+  Claim.outnumbers("Ada", count, out_of - count, out_of, recorded)
+}
+
 pub fn at_most_one_percent(reported: F64) -> Claim {
   Claim { name: "faults", low: 0, high: 1, average: :at_most, threshold: 1, per: 100, reported }
 }
