@@ -8,12 +8,14 @@ must not panic
 
 import ./claims { Target }
 import ./deck { Deck }
+import ./discrepancy { due, due_at, entries_at }
 import ./evidence { Evidence, Finding, records_awaited }
 import ./forecast { is_better_counted, records_needed }
 import ./score { Risk }
 
 pub type Claim = claims.Claim
 pub type Comparison = claims.Comparison
+pub type Discrepancy = discrepancy.Discrepancy
 pub type Flaw = claims.Flaw
 pub type Standing = evidence.Standing
 
@@ -107,6 +109,9 @@ pub type Check {
   evidence: List<Evidence>,
   risk: Risk,
   count_cost: F64,
+  // The turns that have a discrepancy, in the order that their findings came back. With these,
+  // asking for the discrepancies doesn't take a pass over the findings.
+  mismatched: List<Int>,
 }
   // A check keeps to the whole of the plan that it started with.
   claim every method { identical(@plan, old @plan) }
@@ -137,6 +142,10 @@ pub type Check {
     every turn, finding in one.findings {
       (finding is :awaited) == (@evidence[0].findings[turn] is :awaited)
     }
+  }
+  claim every turn in @mismatched { 0 <= turn < @deck.drawn.size }
+  claim every turn, record in @deck.drawn {
+    @mismatched.count_of(turn) == Int(due_at(@evidence, turn, record).size > 0)
   }
 
 pub fn Check.new(plan: Plan) -> Check fails PlanError {
@@ -178,6 +187,7 @@ pub fn Check.new(plan: Plan) -> Check fails PlanError {
     evidence: all,
     risk,
     count_cost: plan.count_cost,
+    mismatched: [],
   }
 }
 
@@ -286,6 +296,7 @@ fn Check.accept(edit self, record: Int, findings: [Finding]) fails FindingError 
   turn = @deck.turn_of(record) else fail :not_drawn(record)
   if @evidence.all(one => one.findings[turn] is :awaited) {
     add_to_each(edit @evidence, turn, findings)
+    if not entries_at(@evidence, turn, record).is_empty() { @mismatched.push(turn) }
     return
   }
 
@@ -330,6 +341,20 @@ pub fn Check.awaited(self) -> List<Int> {
   }
 
   records
+}
+
+// Each finding that differs from its claim's list, in draw order, and in the plan's order within a
+// record. That includes findings that aren't scored yet, and those of settled claims.
+pub fn Check.discrepancies(self) -> List<Discrepancy> {
+  claim terminates
+  claim result == due(@evidence, @drawn())
+
+  var entries = List<Discrepancy>()
+  for turn in @mismatched.sorted() {
+    entries.append(entries_at(@evidence, turn, @deck.drawn[turn]))
+  }
+
+  entries
 }
 
 // How each claim stands, in the plan's order.
