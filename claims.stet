@@ -150,6 +150,16 @@ pub fn Target.points(self, value: Int) -> i128 {
   if wants_high(@stated) { i128(value) - @stated.low } else { i128(@stated.high) - value }
 }
 
+// The points that the record would earn if the list were right, or 0 if there's no list.
+pub fn Target.points_on_file(self, record: Int) -> i128 {
+  require 0 <= record < @records
+
+  claim 0 <= result <= @span()
+
+  list = @stated.recorded else return 0
+  @points(list[record])
+}
+
 // Counting points gives the same answer as comparing the average with the threshold.
 pub proof fn points_decide(target: Target, values: [Int]) {
   require values.size == target.records

@@ -122,6 +122,7 @@ pub type Check {
   claim every one in @evidence {
     one.target.records == @deck.size and one.findings.size == @deck.drawn.size
   }
+  claim every one in @evidence { one.drawn == @deck.drawn }
   claim every one in @evidence { identical(one.score.goal, 1.0 / @risk) }
   // No call takes back a draw or replaces a finding, which would give a false claim a second
   // chance.
@@ -207,8 +208,9 @@ pub fn Check.draw(edit self, count: Size) -> List<Int> {
 
   var batch = List<Int>()
   for _ in 0..min(count, @undrawn()) {
-    batch.push(@deck.draw())
-    for edit one in @evidence { one.await_next() }
+    record = @deck.draw()
+    batch.push(record)
+    for edit one in @evidence { one.await_next(record) }
   }
 
   batch
@@ -295,7 +297,7 @@ fn Check.accept(edit self, record: Int, findings: [Finding]) fails FindingError 
 
   turn = @deck.turn_of(record) else fail :not_drawn(record)
   if @evidence.all(one => one.findings[turn] is :awaited) {
-    add_to_each(edit @evidence, turn, findings)
+    add_to_each(edit @evidence, turn, findings, @deck.drawn)
     if not entries_at(@evidence, turn, record).is_empty() { @mismatched.push(turn) }
     return
   }
@@ -306,8 +308,9 @@ fn Check.accept(edit self, record: Int, findings: [Finding]) fails FindingError 
   }
 }
 
-fn add_to_each(edit all: List<Evidence>, turn: Int, findings: [Finding]) {
+fn add_to_each(edit all: List<Evidence>, turn: Int, findings: [Finding], drawn: [Int]) {
   proved require findings.size == all.size
+  proved require every one in all { one.drawn == drawn }
   proved require every at, one in all {
     0 <= turn < one.findings.size
       and one.findings[turn] is :awaited
@@ -318,10 +321,11 @@ fn add_to_each(edit all: List<Evidence>, turn: Int, findings: [Finding]) {
   claim every at, one in old all {
     identical(all[at].target, one.target)
       and identical(all[at].score.goal, one.score.goal)
+      and all[at].drawn == drawn
       and all[at].findings == one.findings.with_item_at(turn, findings[at])
   }
 
-  for at, edit one in all { one.add(turn, findings[at]) }
+  for at, edit one in all { one.add(turn, findings[at], drawn) }
 }
 
 // The records that have been drawn, in order.
@@ -463,12 +467,13 @@ pub proof fn order_makes_no_difference(a: Check, b: Check) {
 }
 
 // A claim's status rests on its own findings alone, whatever other claims are checked with it, and
-// whatever their values do to their bounds.
+// whatever their values do to their bounds. If it has a list, it matters whose findings they are.
 pub proof fn claims_stand_alone(a: Check, in_a: Int, b: Check, in_b: Int) {
   require 0 <= in_a < a.plan.claims.size, 0 <= in_b < b.plan.claims.size
   require identical(a.plan.claims[in_a], b.plan.claims[in_b])
   require a.plan.records == b.plan.records, identical(a.plan.risk, b.plan.risk)
   require a.evidence[in_a].findings == b.evidence[in_b].findings
+  require a.plan.claims[in_a].recorded is none or a.drawn() == b.drawn()
 
   claim identical(a.statuses()[in_a], b.statuses()[in_b])
 

@@ -31,6 +31,7 @@ pub type Evidence {
   pub readonly target: Target,
   // One for each record that has been drawn, in draw order.
   pub readonly findings: List<Finding>,
+  pub readonly drawn: ProofOnly<List<Int>>,
   // How many have come back, how many of those were missing, and what the rest have earned.
   pub readonly inspected: Size,
   pub readonly missing: Size,
@@ -44,6 +45,7 @@ pub type Evidence {
   pub readonly scored: Size,
 }
   claim @findings.size <= @target.records
+  claim @drawn.size == @findings.size and every record in @drawn { 0 <= record < @target.records }
   claim @has_broken_bounds == @findings.any(finding => breaks_bounds(@target, finding))
   claim @inspected == @findings.count(finding => finding is not :awaited)
   claim @missing == @findings.count(finding => finding is :missing)
@@ -59,6 +61,7 @@ pub type Evidence {
   claim @scored <= @findings.size and every turn in 0..@scored { @findings[turn] is not :awaited }
   claim @scored == @findings.size or @findings[@scored] is :awaited
   claim @score.history == @findings[..@scored].map(finding => earned(@target, finding))
+  claim @score.on_file == @drawn[..@scored].map(record => @target.points_on_file(record))
   // The odds on the next record are set by just the ones before it.
   claim identical(@score.target, @target)
   claim @score.left == @target.records - @scored
@@ -71,6 +74,7 @@ pub fn Evidence.new(target: Target, risk: Risk) -> Evidence {
   Evidence {
     target,
     findings: [],
+    drawn: proof_only([]),
     inspected: 0,
     missing: 0,
     points: 0,
@@ -83,21 +87,23 @@ pub fn Evidence.new(target: Target, risk: Risk) -> Evidence {
 }
 
 // Makes room for the finding of the record that has just been drawn.
-pub fn Evidence.await_next(edit self) {
-  require @findings.size < @target.records
+pub fn Evidence.await_next(edit self, record: Int) {
+  require @findings.size < @target.records, 0 <= record < @target.records
 
   claim @findings == old @findings + [:awaited] and identical(@target, old @target)
-  claim identical(@score, old @score)
+  claim @drawn == old @drawn + [record] and identical(@score, old @score)
 
   if @findings.size % block_size == 0 { @awaited_in_block.push(0) }
   @awaited_in_block[@findings.size / block_size] += 1
   @findings.push(:awaited)
+  @drawn = proof_only(@drawn + [record])
 }
 
-pub fn Evidence.add(edit self, turn: Int, finding: Finding) {
+pub fn Evidence.add(edit self, turn: Int, finding: Finding, drawn: [Int]) {
   require 0 <= turn < @findings.size, @findings[turn] is :awaited, finding is not :awaited
+  proved require drawn == @drawn
 
-  claim @findings == (old @findings).with_item_at(turn, finding)
+  claim @findings == (old @findings).with_item_at(turn, finding) and @drawn == old @drawn
   claim identical(@target, old @target) and identical(@score.goal, old @score.goal)
 
   @findings[turn] = finding
@@ -109,7 +115,7 @@ pub fn Evidence.add(edit self, turn: Int, finding: Finding) {
 
   while @scored < @findings.size and @findings[@scored] is not :awaited {
     points = earned(@target, @findings[@scored])
-    @score.add(points)
+    @score.add(points, @target.points_on_file(drawn[@scored]))
     @sample.add(F64(points) / F64(@target.span()))
     @scored += 1
   }
@@ -316,7 +322,7 @@ proof fn filling_adds_up(target: Target, findings: [Finding], uninspected: Int, 
 // It makes no difference in what order the findings came back, or how they were batched.
 pub proof fn findings_decide(a: Evidence, b: Evidence) {
   require identical(a.target, b.target), identical(a.score.goal, b.score.goal)
-  require a.findings == b.findings
+  require a.findings == b.findings, a.target.stated.recorded is none or a.drawn == b.drawn
 
   claim identical(a.score.value, b.score.value) and a.standing() == b.standing()
 }

@@ -14,8 +14,8 @@ fn after(findings: [Finding]) -> Evidence {
 
   var evidence = Evidence(Target(stated, 5), 0.001)
   for turn, finding in findings {
-    evidence.await_next()
-    if finding is not :awaited { evidence.add(turn, finding) }
+    evidence.await_next(turn)
+    if finding is not :awaited { evidence.add(turn, finding, [0, 1, 2, 3, 4][..turn + 1]) }
   }
 
   evidence
@@ -47,12 +47,13 @@ test "awaited findings are counted and listed across the edges of blocks" {
   records = 4 * block_size + 1
   late = [0, block_size - 1, block_size, 3 * block_size, records - 1]
   var evidence = Evidence(Target(Claim.outnumbers("", 1, 1, 2), records), 0.05)
-  for turn in 0..records {
-    evidence.await_next()
-    if not late.has(turn) { evidence.add(turn, sound) }
+  order = List.filled_by(records, turn => turn)
+  for turn in order {
+    evidence.await_next(turn)
+    if not late.has(turn) { evidence.add(turn, sound, order[..turn + 1]) }
   }
 
-  expect evidence.awaited_among(List.filled_by(records, turn => turn)) == late
+  expect evidence.awaited_among(order) == late
   for turns in 0..=records {
     expect evidence.awaited_in_first(turns) == late.count(turn => turn < turns)
   }

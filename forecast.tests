@@ -3,9 +3,10 @@ import ./claims { Claim, Target }
 // The evidence on a reported 600 votes of 1,000, once this many of 400 have been found for it.
 fn after_finding(votes: Int) -> Evidence {
   var found = Evidence(Target(Claim.outnumbers("", 600, 400, 1_000), 1_000), 0.05)
-  for turn in 0..400 {
-    found.await_next()
-    found.add(turn, :value(if turn < votes { 1 } else { -1 }))
+  order = List.filled_by(400, turn => turn)
+  for turn in order {
+    found.await_next(turn)
+    found.add(turn, :value(if turn < votes { 1 } else { -1 }), order[..turn + 1])
   }
 
   found

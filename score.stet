@@ -7,12 +7,20 @@
 //
 // How much to stake depends on the true margin, which nobody knows. So the money is split among
 // purses that each stake their own fixed share, and the best of them soon holds most of it.
+//
+// If the claim is true of its list, most of the money goes to a second set of purses. Those bet in
+// the same way, on each record's points plus its handicap, as handicap.stet explains.
 
 import ./claims { Target, most_points }
+import ./handicap { Par, handicap, par_for, total_handicap }
 import ./shape { Shape }
 
 // The share of the money that starts in the purse that suits the reported figure.
 const trust_in_report = 0.75
+
+// The share of the money that's bet on a list. The rest is bet as if there were none, so no list
+// leaves the score below a quarter of what it would have been.
+pub const trust_in_list = 0.75
 
 // Every purse keeps something back, or one worst value would empty it for good.
 const boldest_stake = 31.0 / 32.0
@@ -25,41 +33,67 @@ pub type Risk = F64 where 0.0 < it < 1.0 and (1.0 / it).is_finite()
 
 pub data Purse { stake: F64, money: F64 }
 
+// The bets on a list. Their slack is the Score's, plus the handicaps of the records that are left.
+pub data ListBets { par: Par, purses: List<Purse>, slack: i128 }
+
 pub type Score {
+  // Each set of purses starts with 1.
   pub readonly purses: List<Purse>,
-  // The purses' total. It stops changing once it has reached the goal.
+  pub readonly on_list: ListBets?,
+  // The purses' total, or a blend of the two sets'. It stops changing once it has reached the goal.
   pub readonly value: F64,
   pub readonly goal: F64,
   // How many records haven't been scored, and the most points they can hold if the claim is false.
   pub readonly left: Size,
   pub readonly slack: i128,
-  // The points of each record that has been scored, in order.
+  // The points of each record that has been scored, in order, and those that were on file for it.
   pub readonly history: ProofOnly<List<i128>>,
+  pub readonly on_file: ProofOnly<List<i128>>,
   pub readonly target: ProofOnly<Target>,
 }
   claim @left * (1 << 64) - 2 * most_points <= @slack < most_points
+  claim if @on_list is some(bets) {
+    @left * (1 << 65) - 4 * most_points <= bets.slack < 2 * most_points
+  }
   // The score is what the bets below make of the history, and depends on nothing else.
-  claim identical(@bettor(), after_bets(at_start(@target), @goal, @history))
+  claim @on_file.size == @history.size
+  claim identical(@bettor(), after_bets(at_start(@target), @goal, @history, @on_file))
 
 // A plain model of a Score, whose whole numbers can't overflow.
-pub spec data Bettor { purses: List<Purse>, value: F64, left: Int, slack: Int }
+pub spec data Bettor {
+  purses: List<Purse>,
+  on_list: ListBettor?,
+  value: F64,
+  left: Int,
+  slack: Int,
+}
+
+pub spec data ListBettor { par: Par, purses: List<Purse>, slack: Int }
+
+spec fn as_model(on_list: ListBets?) -> ListBettor? {
+  bets = on_list else return none
+  ListBettor { par: bets.par, purses: bets.purses, slack: bets.slack }
+}
 
 pub spec fn Score.bettor(self) -> Bettor {
-  Bettor { purses: @purses, value: @value, left: @left, slack: @slack }
+  Bettor { purses: @purses, on_list: as_model(@on_list), value: @value, left: @left, slack: @slack }
 }
 
 pub spec fn at_start(target: Target) -> Bettor {
   Bettor {
     purses: opening_purses(target),
+    on_list: as_model(opening_list_bets(target)),
     value: 1.0,
     left: target.records,
     slack: target.needed - 1,
   }
 }
 
-pub spec fn after_bets(start: Bettor, goal: F64, history: [i128]) -> Bettor {
-  last = history.last() else return start
-  after_bet(after_bets(start, goal, history[..history.size - 1]), goal, last)
+pub spec fn after_bets(start: Bettor, goal: F64, history: [i128], on_file: [i128]) -> Bettor {
+  if not (0 < history.size == on_file.size) { return start }
+  last = history.size - 1
+  before = after_bets(start, goal, history[..last], on_file[..last])
+  after_list_bet(before, after_bet(before, goal, history[last]), goal, history[last], on_file[last])
 }
 
 // If the claim is false, the records that are left average at most slack / left points. So a stake
@@ -79,6 +113,23 @@ pub spec fn after_bet(before: Bettor, goal: F64, points: i128) -> Bettor {
   Bettor { ..next, purses, value: worth(purses) }
 }
 
+// The bet on the list is the same, with the record's handicap added to its points.
+pub spec fn after_list_bet(
+  before: Bettor,
+  plain: Bettor,
+  goal: F64,
+  points: i128,
+  on_file: i128,
+) -> Bettor {
+  bets = before.on_list else return plain
+  raised = points + max(bets.par - on_file, 0)
+  if not (0 <= raised <= i128.max_value()) { return plain }
+  next = after_bet(Bettor { ..before, purses: bets.purses, slack: bets.slack }, goal, raised)
+  on_list = ListBettor { ..bets, purses: next.purses, slack: next.slack }
+  if before.value >= goal { return Bettor { ..plain, on_list } }
+  Bettor { ..plain, on_list, value: 0.25 * worth(plain.purses) + 0.75 * worth(next.purses) }
+}
+
 pub spec fn worth(purses: [Purse]) -> F64 {
   last = purses.last() else return 0.0
   worth(purses[..purses.size - 1]) + last.money
@@ -91,36 +142,56 @@ pub fn Score.new(target: Target, risk: Risk) -> Score {
 
   Score {
     purses: opening_purses(target),
+    on_list: opening_list_bets(target),
     value: 1.0,
     goal: 1.0 / risk,
     left: target.records,
     slack: target.needed - 1,
     history: proof_only([]),
+    on_file: proof_only([]),
     target: proof_only(target),
   }
 }
 
 pub fn Score.has_crossed(self) -> Bool { @value >= @goal }
 
-// Settles the bets on the next record, which has earned these points.
-pub fn Score.add(edit self, points: i128) {
-  require @left >= 1, 0 <= points < 1 << 64
+// Settles the bets on the next record, which has earned these points, and has those on file.
+pub fn Score.add(edit self, points: i128, on_file: i128) {
+  require @left >= 1, 0 <= points < 1 << 64, on_file >= 0
 
   claim @history == old @history + [points] and identical(@goal, old @goal)
-  claim identical(@target, old @target)
+  claim @on_file == old @on_file + [on_file] and identical(@target, old @target)
   claim @left == old @left - 1 and @slack == old @slack - points
   claim if (old self).has_crossed() { @has_crossed() }
 
   // With no slack there are no fair odds, but the next point that's earned proves the claim.
-  if @slack > 0 and not @has_crossed() {
-    payout = F64(points) * F64(@left) / F64(@slack)
-    for edit purse in @purses { purse.money *= purse.growth(payout) }
+  is_betting = not @has_crossed()
+  if is_betting and @slack > 0 {
+    pay(edit @purses, F64(points) * F64(@left) / F64(@slack))
     @value = total(@purses)
+  }
+
+  if edit @on_list is some(bets) {
+    raised = points + handicap(bets.par, on_file)
+    if is_betting and bets.slack > 0 {
+      pay(edit bets.purses, F64(raised) * F64(@left) / F64(bets.slack))
+    }
+
+    if is_betting {
+      @value = (1.0 - trust_in_list) * total(@purses) + trust_in_list * total(bets.purses)
+    }
+
+    bets.slack -= raised
   }
 
   @left -= 1
   @slack -= points
   @history = proof_only(@history + [points])
+  @on_file = proof_only(@on_file + [on_file])
+}
+
+fn pay(edit purses: List<Purse>, payout: F64) {
+  for edit purse in purses { purse.money *= purse.growth(payout) }
 }
 
 fn total(purses: [Purse]) -> F64 {
@@ -136,14 +207,26 @@ fn total(purses: [Purse]) -> F64 {
 pub fn Purse.growth(self, payout: F64) -> F64 { 1.0 - @stake + @stake * payout }
 
 fn opening_purses(target: Target) -> List<Purse> {
+  even = F64(target.needed - 1) / F64(target.span() * target.records)
+  purses_for(Shape.reported(target), even, target.records)
+}
+
+// If the list is right, each record comes to par, which is 1 on this scale.
+fn opening_list_bets(target: Target) -> ListBets? {
+  par = try par_for(target)
+  slack = target.needed - 1 + total_handicap(target, par)
+  even = F64(slack) / F64(par * target.records)
+  ListBets { par, purses: purses_for(Shape { mean: 1.0, width: 0.0 }, even, target.records), slack }
+}
+
+// `even` is the highest mean, on the Shape's scale, at which the claim is false.
+fn purses_for(expected: Shape, even: F64, records: Size) -> List<Purse> {
   // The bettor starts with 1, give or take rounding, and never stakes more than she has.
   claim (worth(result) - 1.0).abs() <= 1e-12
   claim every purse in result { purse.money > 0.0 and 0.0 <= purse.stake < 1.0 }
 
-  // This is the highest mean, on a Shape's scale, at which the claim is false.
-  even = F64(target.needed - 1) / F64(target.span() * target.records)
-  stakes = ladder(even, target.records)
-  trusting = kelly_stake(Shape.reported(target), even) else return share_out(1.0, stakes)
+  stakes = ladder(even, records)
+  trusting = kelly_stake(expected, even) else return share_out(1.0, stakes)
   var purses = share_out(1.0 - trust_in_report, stakes)
   purses.push(Purse { stake: trusting, money: trust_in_report })
   purses

@@ -8,7 +8,7 @@ fn majority(records: Size, reported: F64) -> Target {
 }
 
 fn after(take score: Score, points: [Int]) -> Score {
-  for earned in points { score.add(earned) }
+  for earned in points { score.add(earned, 0) }
   score
 }
 
@@ -105,6 +105,6 @@ test "if the claim is false, no bet is expected to gain" (
     expected = records[turn..].sum(next => after(score, [next]).value) / F64(records.size - turn)
     expect expected <= score.value * (1.0 + 1e-12)
     if gap == 0 { expect expected >= score.value * (1.0 - 1e-12) }
-    score.add(points)
+    score.add(points, 0)
   }
 }

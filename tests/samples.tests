@@ -25,6 +25,22 @@ pub fn ada_has(count: Int, out_of: Size) -> Claim {
   Claim.outnumbers("Ada", count, out_of - count, out_of, recorded)
 }
 
+pub fn invoice(record: Int) -> Int { record % 1_001 }
+
+// The claim that 50,000 invoices average at most 510, with each one's true amount on file.
+pub fn invoices() -> Claim {
+  Claim {
+    name: "invoices",
+    low: 0,
+    high: 1_000,
+    average: :at_most,
+    threshold: 510,
+    reported: 500.0,
+    spread: 289.0,
+    recorded: List.filled_by(50_000, record => invoice(record)),
+  }
+}
+
 pub fn at_most_one_percent(reported: F64) -> Claim {
   Claim { name: "faults", low: 0, high: 1, average: :at_most, threshold: 1, per: 100, reported }
 }
