@@ -108,3 +108,74 @@ test "if the claim is false, no bet is expected to gain" (
     score.add(points, 0)
   }
 }
+
+data Filed { points: Points, on_file: Points }
+type FiledRecords = List<Filed> where 1 <= it.size <= 30
+
+// The claim that these records' points, in units, add up to more than they do and `gap` besides.
+fn overstated(records: [Filed], gap: Int, unit: Int, risk: F64) -> Score {
+  stated = Claim {
+    name: "",
+    low: -2 * unit,
+    high: 2 * unit,
+    average: :above,
+    threshold: (records.sum(record => record.points - 2) + gap) * unit,
+    per: records.size,
+    reported: F64(unit),
+    recorded: records.map(record => (record.on_file - 2) * unit),
+  }
+
+  Score(Target(stated, records.size), risk)
+}
+
+fn after_filed(take score: Score, record: Filed, unit: Int) -> Score {
+  score.add(record.points * unit, record.on_file * unit)
+  score
+}
+
+test "if the claim is false, no bet is expected to gain, whatever the list holds" (
+  records: FiledRecords,
+) {
+  gap = each(0, 1)
+  unit = each(1, (1 << 56) + 1)
+  var score = overstated(records, gap, unit, 1e-30)
+  has_margin = records.sum(record => record.on_file - record.points) > gap
+  expect (score.on_list is not none) == has_margin
+  for turn, record in records {
+    rest = records[turn..]
+    expected = rest.sum(next => after_filed(score, next, unit).value) / F64(rest.size)
+    expect expected <= score.value * (1.0 + 1e-12)
+    if gap == 0 { expect expected >= score.value * (1.0 - 1e-12) }
+    score = after_filed(score, record, unit)
+  }
+}
+
+// The exact chance that the score ever reaches its goal, over every order of these records.
+fn chance_of_crossing(score: Score, records: [Filed]) -> F64 {
+  if score.has_crossed() { return 1.0 }
+  var chance = 0.0
+  for at, record in records {
+    if records[..at].has(record) { continue }
+    var rest = copy records
+    _ = rest.remove(at)
+    share = F64(records.count(other => other == record)) / F64(records.size)
+    chance += share * chance_of_crossing(after_filed(score, record, 1), rest)
+  }
+
+  chance
+}
+
+fn some_filed(count: Size, points: Points, on_file: Points) -> List<Filed> {
+  List.filled(count, Filed { points, on_file })
+}
+
+test "over every draw order, a list that hides a tie gets it confirmed within the risk" {
+  records = each(
+    some_filed(6, 4, 4) + some_filed(5, 0, 0) + some_filed(1, 0, 4),
+    some_filed(6, 4, 4) + some_filed(6, 0, 4),
+    some_filed(7, 1, 1) + some_filed(1, 4, 4) + some_filed(2, 0, 4) + some_filed(1, 3, 0),
+  )
+
+  risk = each(0.1, 0.5)
+  expect 0.0 < chance_of_crossing(overstated(records, 0, 1, risk), records) <= risk
+}

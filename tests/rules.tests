@@ -4,9 +4,14 @@ import confident { Check, Claim, Comparison, Plan, Standing }
 
 type Value = Int where -1 <= it <= 2
 
-// What a record holds, and what becomes of it: whether it's lost, and how late it's reported.
-data Record { value: Value, luck: u8, delay: u8 }
+// What a record holds, and what becomes of it: whether it's lost, how late it's reported, and what
+// a scanner took it for, if not its value.
+data Record { value: Value, luck: u8, delay: u8, misread: Value? }
 type Records = List<Record> where 1 <= it.size <= 40
+
+fn scanned(records: [Record]) -> List<Int>? {
+  records.map(record => Int(record.misread else record.value))
+}
 
 fn Record.is_lost(self) -> Bool { @luck % 8 == 7 }
 
@@ -20,7 +25,13 @@ type Quarters = Int where -4 <= it <= 8
 data Statement { average: Comparison, threshold: Quarters, reported: Quarters }
 
 // Values go from -1 to 2 of the unit.
-fn start(statement: Statement, records: Int, risk: F64, unit: Int = 1) -> Check {
+fn start(
+  statement: Statement,
+  records: Int,
+  risk: F64,
+  unit: Int = 1,
+  recorded: List<Int>? = none,
+) -> Check {
   stated = Claim {
     name: "",
     low: -unit,
@@ -29,6 +40,7 @@ fn start(statement: Statement, records: Int, risk: F64, unit: Int = 1) -> Check 
     threshold: statement.threshold * unit,
     per: 4,
     reported: F64(statement.reported) / 4.0 * F64(unit),
+    recorded,
   }
 
   Check(Plan { records, claims: [stated], risk, seed: "dice" })
@@ -92,7 +104,8 @@ test "late findings give the same scores as prompt ones, and the standings of a 
   records: Records,
 ) {
   stretch = each(1, 3)
-  var late = start(statement, records.size, 0.25), prompt = start(statement, records.size, 0.25)
+  fresh = start(statement, records.size, 0.25, recorded: each(none, scanned(records)))
+  var late = copy fresh, prompt = copy fresh
   order = late.draw(records.size)
 
   // scores[n] is the score after n records, if each is reported before the next is drawn.
@@ -114,7 +127,7 @@ test "late findings give the same scores as prompt ones, and the standings of a 
     expect late.awaited() == order.filter(drawn => not seen.has(drawn))
 
     // The forecast and the advice don't depend on the order either, or on repeats.
-    var again = start(statement, records.size, 0.25)
+    var again = copy fresh
     for drawn in again.draw(records.size) + order {
       if seen.has(drawn) { send(edit again, drawn, records[drawn], stretch) }
     }
@@ -127,7 +140,7 @@ test "a missing record scores as the worst value, and never helps" (
   statement: Statement,
   records: Records,
 ) {
-  var lossy = start(statement, records.size, 0.25)
+  var lossy = start(statement, records.size, 0.25, recorded: each(none, scanned(records)))
   order = lossy.draw(records.size)
   var worst = copy lossy, whole = copy lossy
   for number in order {
@@ -139,6 +152,26 @@ test "a missing record scores as the worst value, and never helps" (
     expect lossy.forecast() == worst.forecast() and lossy.advice() == worst.advice()
     if lossy.statuses()[0].standing.is_confirmed() {
       expect whole.statuses()[0].standing.is_confirmed()
+    }
+  }
+}
+
+test "a list never leaves less than a quarter of the score, and a useless one changes nothing" (
+  statement: Statement,
+  records: Records,
+) {
+  recorded = scanned(records) else panic("there's always a list")
+  var plain = start(statement, records.size, 1e-300)
+  var listed = start(statement, records.size, 1e-300, recorded: recorded)
+  _ = listed.draw(records.size)
+  for number in plain.draw(records.size) {
+    send(edit plain, number, records[number], 3)
+    send(edit listed, number, records[number], 3)
+    expect listed.statuses()[0].score >= plain.statuses()[0].score / 4.0
+    expect listed.statuses()[0].standing == plain.statuses()[0].standing
+    if not statement.holds(recorded) {
+      expect listed.statuses() == plain.statuses()
+      expect listed.forecast() == plain.forecast() and listed.advice() == plain.advice()
     }
   }
 }
