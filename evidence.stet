@@ -1,5 +1,6 @@
 // What the drawn records say about one claim.
 
+import ./agreement { Agreement }
 import ./claims { Target }
 import ./score { Risk, Score }
 import ./shape { Sample }
@@ -42,6 +43,7 @@ pub type Evidence {
   // These have been given the first `scored` findings. Later ones wait for those drawn before them.
   pub readonly score: Score,
   pub readonly sample: Sample,
+  pub readonly agreement: Agreement?,
   pub readonly scored: Size,
 }
   claim @findings.size <= @target.records
@@ -71,7 +73,9 @@ pub fn Evidence.new(target: Target, risk: Risk) -> Evidence {
   claim identical(result.target, target) and result.findings.is_empty()
   claim identical(result.score.goal, 1.0 / risk)
 
+  opening = Score(target, risk)
   Evidence {
+    agreement: opening.on_list.map(bets => Agreement(target, bets.par)),
     target,
     findings: [],
     drawn: proof_only([]),
@@ -80,7 +84,7 @@ pub fn Evidence.new(target: Target, risk: Risk) -> Evidence {
     points: 0,
     has_broken_bounds: false,
     awaited_in_block: [],
-    score: Score(target, risk),
+    score: opening,
     sample: Sample.empty(),
     scored: 0,
   }
@@ -115,8 +119,10 @@ pub fn Evidence.add(edit self, turn: Int, finding: Finding, drawn: [Int]) {
 
   while @scored < @findings.size and @findings[@scored] is not :awaited {
     points = earned(@target, @findings[@scored])
-    @score.add(points, @target.points_on_file(drawn[@scored]))
+    on_file = @target.points_on_file(drawn[@scored])
+    @score.add(points, on_file)
     @sample.add(F64(points) / F64(@target.span()))
+    if edit @agreement is some(so_far) { so_far.add(points, on_file, @target.span()) }
     @scored += 1
   }
 }

@@ -1,8 +1,9 @@
 // Forecasts how many more records a claim needs. Nothing here can confirm one.
 
+import ./agreement { Agreement }
 import ./evidence { Evidence }
-import ./score { Score }
-import ./shape { Shape }
+import ./score { Purse, Score, total, trust_in_list }
+import ./shape { Sample, Shape }
 
 // The reported average is believed until the findings are this many standard errors from it.
 const errors_to_doubt = 2.5
@@ -11,13 +12,25 @@ const errors_to_doubt = 2.5
 // it.
 const errors_to_give_up = 3.0
 
+// It takes this many mismatches in one direction to be that far from a list.
+const most_bad_luck = errors_to_give_up * errors_to_give_up
+
+// What the records are taken to be like.
+data Outlook {
+  // Their values, seen and unseen.
+  whole: Shape,
+  // What the unseen ones will give the bets on a list, on a scale where par is a half. It's none if
+  // those bets aren't counted on.
+  against_list: Shape? = none,
+}
+
 // How many more findings are likely to be scored before an open claim is settled, either way.
 pub fn records_needed(evidence: Evidence) -> Size {
   require evidence.score.left >= 1
 
   claim 1 <= result <= evidence.score.left
 
-  records_needed_if(evidence, likely_shape(evidence))
+  records_needed_if(evidence, likely_outlook(evidence))
 }
 
 // Whether sampling would take at least this share of the records that haven't been inspected, even
@@ -32,7 +45,69 @@ pub fn is_better_counted(evidence: Evidence, count_cost: F64) -> Bool {
 
   limit = count_cost * F64(evidence.target.records - evidence.inspected)
   F64(evidence.work_to_score(records_needed(evidence))) >= limit
-    and F64(evidence.work_to_score(records_needed_if(evidence, hopeful_shape(evidence)))) >= limit
+    and F64(evidence.work_to_score(records_needed_if(evidence, hopeful_outlook(evidence)))) >= limit
+}
+
+fn likely_outlook(evidence: Evidence) -> Outlook {
+  agreement = guiding_list(evidence) else return Outlook { whole: likely_shape(evidence) }
+  Outlook {
+    whole: listed_shape(evidence, agreement, likely_error(agreement.errors)),
+    against_list: shape_against_list(agreement.shares, likely_error(agreement.shares), 1.0),
+  }
+}
+
+fn hopeful_outlook(evidence: Evidence) -> Outlook {
+  agreement = guiding_list(evidence) else return Outlook { whole: hopeful_shape(evidence) }
+  Outlook {
+    whole: listed_shape(evidence, agreement, hopeful_error(agreement.errors)),
+    against_list: shape_against_list(
+      agreement.shares,
+      hopeful_error(agreement.shares),
+      most_bad_luck,
+    ),
+  }
+}
+
+// A list that's being bet on is the guide, in place of the report, until it's plainly wrong and its
+// errors vary more than the values themselves.
+fn guiding_list(evidence: Evidence) -> Agreement? {
+  agreement = try evidence.agreement
+  is_wrong = agreement.shares.sum_of_squares() > most_bad_luck
+  if is_wrong and agreement.errors.variance() > evidence.sample.variance() {
+    none
+  } else {
+    agreement
+  }
+}
+
+// The list's average error in the unseen records. It's 0 until the findings contradict that.
+fn likely_error(errors: Sample) -> F64 {
+  noise = errors_to_doubt * noise_in(errors)
+  if errors.mean.abs() <= noise { 0.0 } else { errors.mean * (1.0 - (noise / errors.mean).powi(2)) }
+}
+
+fn hopeful_error(errors: Sample) -> F64 {
+  min(errors.mean + errors_to_give_up * noise_in(errors), 0.0)
+}
+
+// The standard error of the errors' mean. It's measured from 0, so that a lone mismatch is just one
+// standard error, however early it comes.
+fn noise_in(errors: Sample) -> F64 { errors.sum_of_squares().sqrt() / max(errors.count, 1.0) }
+
+// The list's shape, put right for the errors that were found, and for this one in each other
+// record.
+fn listed_shape(evidence: Evidence, agreement: Agreement, error: F64) -> Shape {
+  errors = agreement.errors.mean * F64(evidence.scored) + error * F64(evidence.score.left)
+  mean = (agreement.listed.mean + errors / F64(evidence.target.records)).clamp(0.0, 1.0)
+  Shape(mean, max(agreement.listed.variance(), evidence.sample.variance()))
+}
+
+// This many of the worst mismatches are put down to bad luck, and aren't expected to go on. Nor are
+// gains that `error` doesn't count on, or good news would look like a wide spread.
+fn shape_against_list(shares: Sample, error: F64, bad_luck: F64) -> Shape {
+  good_luck = max(shares.mean - error, 0.0) * shares.count
+  squares = (shares.sum_of_squares() - bad_luck - good_luck) / max(shares.count, 1.0)
+  Shape((1.0 + error) / 2.0, max(squares - error * error, 0.0) / 4.0)
 }
 
 // As near to the report as the findings allow. If it gave no spread, the values vary no more than
@@ -79,30 +154,61 @@ fn standard_error(evidence: Evidence) -> F64 {
   (variance / F64(evidence.scored) * unseen_share).sqrt()
 }
 
-// How many more findings it would take if the records, seen and unseen, had this shape.
-fn records_needed_if(evidence: Evidence, whole: Shape) -> Size {
+// How many more findings it would take if the records were like this.
+fn records_needed_if(evidence: Evidence, outlook: Outlook) -> Size {
   require evidence.score.left >= 1
 
   claim 1 <= result <= evidence.score.left
 
   score = evidence.score
   span = evidence.target.span()
+  whole = outlook.whole
 
   // The unseen records have to make up the difference, as far as their bounds allow.
   owed = (whole.mean - evidence.sample.mean) * F64(evidence.scored) / F64(score.left)
   rest = Shape { ..whole, mean: (whole.mean + owed).clamp(0.0, 1.0) }
 
-  // The score's path is bisected, up to where the claim would be settled outright anyway.
-  var too_few = 0, enough = records_to_settle_outright(score, span, rest.mean)
+  var enough = records_to_settle_outright(score, span, rest.mean)
   even = F64(score.slack) / F64(span * score.left)
   if not (0.0 < even < rest.mean) { return enough }
+  plain = Course { purses: score.purses, left: score.left, even, rest }
+  bets = score.on_list else return plain.records_to_reach(score.goal, enough)
+
+  // Either set of purses may take the score to its goal, while the other holds its ground.
+  to_gain = score.goal - score.value
+  if outlook.against_list is some(shape) {
+    on_list = Course {
+      purses: bets.purses,
+      left: score.left,
+      even: F64(bets.slack) / F64(2 * bets.par * score.left),
+      rest: shape,
+    }
+
+    enough = on_list.records_to_reach(total(bets.purses) + to_gain / trust_in_list, enough)
+  }
+
+  goal = total(score.purses) + to_gain / (1.0 - trust_in_list)
+  if enough > 1 and plain.money_after(enough - 1) >= goal {
+    plain.records_to_reach(goal, enough)
+  } else {
+    enough
+  }
+}
+
+// A set of purses, and the records that are left for it to bet on. `even` is the mean at which the
+// next bet is fair.
+type Course { purses: [Purse], left: Size, even: F64, rest: Shape }
+
+// Bisects the money's path, up to where the claim would be settled anyway.
+fn Course.records_to_reach(self, goal: F64, most: Size) -> Size {
+  require most >= 1
+
+  claim 1 <= result <= most
+
+  var too_few = 0, enough = most
   while enough - too_few > 1 {
     middle = too_few + (enough - too_few) / 2
-    if projected_score(score, even, rest, middle) >= score.goal {
-      enough = middle
-    } else {
-      too_few = middle
-    }
+    if @money_after(middle) >= goal { enough = middle } else { too_few = middle }
   }
 
   enough
@@ -120,18 +226,17 @@ fn records_to_settle_outright(score: Score, span: i128, mean: F64) -> Size {
   min(to_prove, to_sink).ceil().to_int_clamped(1, score.left)
 }
 
-// What the score would be after `count` more records of this shape, with ordinary luck. `even` is
-// the mean at which the next bet is fair.
-fn projected_score(score: Score, even: F64, rest: Shape, count: Int) -> F64 {
+// What the purses would hold after `count` more records, with ordinary luck.
+fn Course.money_after(self, count: Int) -> F64 {
   // As good records are taken out, the odds on the others improve. This is their average.
-  taken = F64(count) / F64(score.left)
-  average_even = rest.mean + (rest.mean - even) * (-taken).log1p() / taken
+  taken = F64(count) / F64(@left)
+  average_even = @rest.mean + (@rest.mean - @even) * (-taken).log1p() / taken
   if average_even <= 0.0 { return F64.infinity() }
 
-  payout = rest.peak() / average_even
-  wins = F64(count) * rest.mean / rest.peak()
+  payout = @rest.peak() / average_even
+  wins = F64(count) * @rest.mean / @rest.peak()
   losses = F64(count) - wins
-  score.purses.sum(purse => {
+  @purses.sum(purse => {
     (purse.money.ln() + wins * purse.growth(payout).ln() + losses * purse.growth(0.0).ln()).exp()
   })
 }

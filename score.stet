@@ -194,7 +194,7 @@ fn pay(edit purses: List<Purse>, payout: F64) {
   for edit purse in purses { purse.money *= purse.growth(payout) }
 }
 
-fn total(purses: [Purse]) -> F64 {
+pub fn total(purses: [Purse]) -> F64 {
   claim identical(result, worth(purses))
 
   var sum = 0.0

@@ -52,6 +52,8 @@ pub fn Sample.variance(self) -> F64 {
   if @count == 0.0 { 0.0 } else { @squares / @count }
 }
 
+pub fn Sample.sum_of_squares(self) -> F64 { @squares + @count * @mean * @mean }
+
 // The shape of this sample together with `count` values of another shape.
 pub fn Sample.pooled_with(self, other: Shape, count: F64) -> Shape {
   all = @count + count

@@ -1,6 +1,6 @@
 // Claims that have a list of the values that are on file.
 
-import confident { Check, Claim, Plan, PlanError, Standing }
+import confident { Check, Claim, Comparison, Plan, PlanError, Standing }
 import ./samples { ada_has, ballot, check_of, inspect, invoice, invoices }
 
 test "a list needs a value for each record, within the claim's bounds" {
@@ -100,4 +100,28 @@ test "a ballot that hasn't been inspected doesn't count as what's on file" {
   expect standing(check) == :open
   check.report_missing(6)
   expect standing(check) == :too_many_missing
+}
+
+test "the widest bounds take a list of both, and a finding of either against the other" {
+  (least, most) = (Int.min_value(), Int.max_value())
+  (average, best, worst) = each((Comparison.above, most, least), (Comparison.below, least, most))
+  stated = Claim {
+    name: "wide",
+    low: least,
+    high: most,
+    average,
+    threshold: 0,
+    reported: 0.0,
+    recorded: List.filled_by(100, record => if record < 60 { best } else { worst }),
+  }
+
+  var check = check_of(stated, 100, 1)
+  for record in check.draw(100) {
+    check.report(record, [if record < 60 { worst } else { best }])
+    expect check.statuses()[0].score.is_finite() and check.statuses()[0].score > 0.0
+    expect (check.forecast().to_inspect > 0) == (check.advice() is :keep_going | :count_everything)
+  }
+
+  expect standing(check) == :refuted and check.discrepancies().size == 100
+  expect check.discrepancies().all(one => one.found == -1 - one.recorded)
 }

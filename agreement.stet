@@ -1,0 +1,34 @@
+// How well the scored findings agree with a list that's being bet on, to guide the forecast.
+
+import ./claims { Target }
+import ./handicap { Par }
+import ./shape { Sample, Shape }
+
+pub type Agreement {
+  pub readonly par: Par,
+  // The shape that the records have if the list is right.
+  pub readonly listed: Shape,
+  // Each finding less what's on file, on a Shape's scale.
+  pub readonly errors: Sample,
+  // The same, as a share of what the bets on the list expected of that record. It's -1 if they lose
+  // their whole stake, and is kept to 1 so that a rare windfall doesn't look like a wide spread.
+  pub readonly shares: Sample,
+}
+
+pub fn Agreement.new(target: Target, par: Par) -> Agreement {
+  var values = Sample.empty()
+  for record in 0..target.records {
+    values.add(F64(target.points_on_file(record)) / F64(target.span()))
+  }
+
+  listed = Shape(values.mean, values.variance())
+  Agreement { par, listed, errors: Sample.empty(), shares: Sample.empty() }
+}
+
+pub fn Agreement.add(edit self, points: i128, on_file: i128, span: i128) {
+  require 0 <= points, 0 <= on_file
+
+  error = F64(points - on_file)
+  @errors.add(error / F64(span))
+  @shares.add(min(error / F64(max(on_file, @par)), 1.0))
+}
