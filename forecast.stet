@@ -44,8 +44,13 @@ pub fn is_better_counted(evidence: Evidence, count_cost: F64) -> Bool {
   }
 
   limit = count_cost * F64(evidence.target.records - evidence.inspected)
-  F64(evidence.work_to_score(records_needed(evidence))) >= limit
-    and F64(evidence.work_to_score(records_needed_if(evidence, hopeful_outlook(evidence)))) >= limit
+  likely = likely_outlook(evidence)
+  if not (F64(evidence.work_to_score(records_needed_if(evidence, likely))) >= limit) {
+    return false
+  }
+
+  hopeful = hopeful_outlook(evidence)
+  hopeful == likely or F64(evidence.work_to_score(records_needed_if(evidence, hopeful))) >= limit
 }
 
 fn likely_outlook(evidence: Evidence) -> Outlook {
@@ -172,7 +177,7 @@ fn records_needed_if(evidence: Evidence, outlook: Outlook) -> Size {
   even = F64(score.slack) / F64(span * score.left)
   if not (0.0 < even < rest.mean) { return enough }
   plain = Course { purses: score.purses, left: score.left, even, rest }
-  bets = score.on_list else return plain.records_to_reach(score.goal, enough)
+  bets = score.on_list else return plain.records_to_reach(score.goal, enough, is_exact: true)
 
   // Either set of purses may take the score to its goal, while the other holds its ground.
   to_gain = score.goal - score.value
@@ -184,12 +189,16 @@ fn records_needed_if(evidence: Evidence, outlook: Outlook) -> Size {
       rest: shape,
     }
 
-    enough = on_list.records_to_reach(total(bets.purses) + to_gain / trust_in_list, enough)
+    enough = on_list.records_to_reach(
+      total(bets.purses) + to_gain / trust_in_list,
+      enough,
+      is_exact: false,
+    )
   }
 
   goal = total(score.purses) + to_gain / (1.0 - trust_in_list)
   if enough > 1 and plain.money_after(enough - 1) >= goal {
-    plain.records_to_reach(goal, enough)
+    plain.records_to_reach(goal, enough, is_exact: false)
   } else {
     enough
   }
@@ -199,14 +208,16 @@ fn records_needed_if(evidence: Evidence, outlook: Outlook) -> Size {
 // next bet is fair.
 type Course { purses: [Purse], left: Size, even: F64, rest: Shape }
 
-// Bisects the money's path, up to where the claim would be settled anyway.
-fn Course.records_to_reach(self, goal: F64, most: Size) -> Size {
+// Bisects the money's path, up to where the claim would be settled anyway. Unless it has to be
+// exact, it stops within a thousandth, which halves the time that asking takes in a large count.
+fn Course.records_to_reach(self, goal: F64, most: Size, is_exact: Bool) -> Size {
   require most >= 1
 
   claim 1 <= result <= most
 
   var too_few = 0, enough = most
   while enough - too_few > 1 {
+    if not is_exact and enough - too_few <= enough / 1_000 { break }
     middle = too_few + (enough - too_few) / 2
     if @money_after(middle) >= goal { enough = middle } else { too_few = middle }
   }
