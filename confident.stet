@@ -8,7 +8,7 @@ must not panic
 
 import ./claims { Target }
 import ./deck { Deck }
-import ./discrepancy { due, due_at, entries_at }
+import ./discrepancy { due, entries_at, is_noted }
 import ./evidence { Evidence, Finding, records_awaited }
 import ./forecast { is_better_counted, records_needed }
 import ./score { Risk }
@@ -144,9 +144,12 @@ pub type Check {
       (finding is :awaited) == (@evidence[0].findings[turn] is :awaited)
     }
   }
-  claim every turn in @mismatched { 0 <= turn < @deck.drawn.size }
-  claim every turn, record in @deck.drawn {
-    @mismatched.count_of(turn) == Int(due_at(@evidence, turn, record).size > 0)
+  // Each turn with a discrepancy is noted, and none is noted twice.
+  claim every one in @evidence { is_noted(one, @mismatched) }
+  claim every turn in @mismatched {
+    0 <= turn < @deck.drawn.size
+      and @evidence[0].findings[turn] is not :awaited
+      and @mismatched.count_of(turn) == 1
   }
 
 pub fn Check.new(plan: Plan) -> Check fails PlanError {
@@ -353,12 +356,7 @@ pub fn Check.discrepancies(self) -> List<Discrepancy> {
   claim terminates
   claim result == due(@evidence, @drawn())
 
-  var entries = List<Discrepancy>()
-  for turn in @mismatched.sorted() {
-    entries.append(entries_at(@evidence, turn, @deck.drawn[turn]))
-  }
-
-  entries
+  discrepancy.entries_in(@evidence, @deck.drawn, @mismatched.sorted())
 }
 
 // How each claim stands, in the plan's order.

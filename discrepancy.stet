@@ -13,6 +13,30 @@ pub data Discrepancy {
   found: Int?,
 }
 
+// The entries for all the drawn records, given the turns that have any, in order.
+pub fn entries_in(all: [Evidence], drawn: [Int], turns: [Int]) -> List<Discrepancy> {
+  proved require all.size >= 1 and every one in all { one.drawn == drawn and is_noted(one, turns) }
+  proved require every at, turn in turns {
+    0 <= turn < drawn.size and every earlier in 0..at { turns[earlier] < turn }
+  }
+
+  claim result == due(all, drawn)
+
+  var entries = List<Discrepancy>()
+  spec var done = 0
+  for at, turn in turns {
+    invariant done == if at == 0 { 0 } else { turns[at - 1] + 1 }
+    invariant entries == due(all, drawn[..done])
+
+    proof none_due_after(all, drawn[..turn], done)
+    entries.append(entries_at(all, turn, drawn[turn]))
+    spec done = turn + 1
+  }
+
+  proof none_due_after(all, drawn, done)
+  entries
+}
+
 // The entries for the record that was drawn at this turn, in the plan's order.
 pub fn entries_at(all: [Evidence], turn: Int, record: Int) -> List<Discrepancy> {
   proved require every one in all {
@@ -49,6 +73,8 @@ pub spec fn due(all: [Evidence], drawn: [Int]) -> [Discrepancy] {
 }
 
 pub spec fn due_at(all: [Evidence], turn: Int, record: Int) -> [Discrepancy] {
+  claim (result.size > 0) == any one in all { differs_at(one, turn, record) }
+
   one = all.last() else return []
   finding = one.findings.get(turn) else :awaited
   due_at(all[..all.size - 1], turn, record) + due_for(one.target.stated, record, finding)
@@ -62,4 +88,28 @@ spec fn due_for(stated: Claim, record: Int, finding: Finding) -> [Discrepancy] {
     :value(value) if value != recorded => [Discrepancy { ..lost, found: value }]
     else => []
   }
+}
+
+pub spec fn differs_at(one: Evidence, turn: Int, record: Int) -> Bool {
+  recorded = one.target.stated.recorded?.get(record) else return false
+  finding = one.findings.get(turn) else :awaited
+  finding is :missing or (finding is :value(value) and value != recorded)
+}
+
+// Whether these turns include each one at which the claim's finding differs from its list.
+pub spec fn is_noted(one: Evidence, turns: [Int]) -> Bool {
+  every turn, record in one.drawn {
+    if differs_at(one, turn, record) { turns.has(turn) }
+  }
+}
+
+proof fn none_due_after(all: [Evidence], drawn: [Int], start: Int) {
+  require 0 <= start <= drawn.size
+  require every one in all {
+    every turn in start..drawn.size { not differs_at(one, turn, drawn[turn]) }
+  }
+
+  claim due(all, drawn) == due(all, drawn[..start])
+
+  if drawn.size > start { none_due_after(all, drawn[..drawn.size - 1], start) }
 }

@@ -17,7 +17,13 @@ pub fn handicap(par: Par, on_file: i128) -> i128 {
 
 // The handicaps of all the records.
 pub fn total_handicap(target: Target, par: Par) -> i128 {
+  claim 0 <= result <= target.records * (1 << 64)
+  claim if target.stated.recorded is some(list) {
+    result == list.sum(value => max(par - target.points(value), 0))
+  }
+
   list = target.stated.recorded else return 0
+  proof sum_bounds(list, value => handicap(par, target.points(value)), 0, 1 << 64)
   list.sum(value => handicap(par, target.points(value)))
 }
 
@@ -33,6 +39,7 @@ pub fn par_for(target: Target) -> Par? {
       and target.needed >= 1)
 
   list = try target.stated.recorded
+  proof claims.points_decide(target, list)
   var too_low: i128 = 0, enough = target.span()
   if not (1 <= target.needed <= points_up_to(target, list, enough)) { return none }
   while enough - too_low > 1 {
@@ -49,5 +56,9 @@ pub fn par_for(target: Target) -> Par? {
 
 // What the values earn, leaving out any that earns more than `most`.
 fn points_up_to(target: Target, values: [Int], most: i128) -> i128 {
+  claim if most == target.span() and values.all(value => target.allows(value)) {
+    result == values.sum(value => target.points(value))
+  }
+
   values.sum(value => if target.points(value) <= most { target.points(value) } else { 0 })
 }

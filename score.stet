@@ -213,6 +213,13 @@ fn opening_purses(target: Target) -> List<Purse> {
 
 // If the list is right, each record comes to par, which is 1 on this scale.
 fn opening_list_bets(target: Target) -> ListBets? {
+  claim (result is none) == (par_for(target) is none)
+  claim if result is some(bets) {
+    bets.slack == target.needed - 1 + total_handicap(target, bets.par)
+  }
+
+  claim if result is some(bets) { 0 <= bets.slack < 2 * most_points }
+
   par = try par_for(target)
   slack = target.needed - 1 + total_handicap(target, par)
   even = F64(slack) / F64(par * target.records)
