@@ -155,6 +155,7 @@ pub fn Target.points_on_file(self, record: Int) -> i128 {
   require 0 <= record < @records
 
   claim 0 <= result <= @span()
+  claim if @stated.recorded is some(list) { result == points_of(@stated, list[record], 1) }
 
   list = @stated.recorded else return 0
   @points(list[record])

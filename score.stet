@@ -55,6 +55,14 @@ pub type Score {
   claim if @on_list is some(bets) {
     @left * (1 << 65) - 4 * most_points <= bets.slack < 2 * most_points
   }
+  claim (@on_list is none) == (par_for(@target) is none)
+  // The list's slack has the handicaps of just the records that haven't been scored.
+  claim if @on_list is some(bets) {
+    bets.slack
+      == @slack
+        + total_handicap(@target, bets.par)
+        - @on_file.sum(filed => max(bets.par - filed, 0))
+  }
   // The score is what the bets below make of the history, and depends on nothing else.
   claim @on_file.size == @history.size
   claim identical(@bettor(), after_bets(at_start(@target), @goal, @history, @on_file))
@@ -216,6 +224,12 @@ fn opening_list_bets(target: Target) -> ListBets? {
   claim (result is none) == (par_for(target) is none)
   claim if result is some(bets) {
     bets.slack == target.needed - 1 + total_handicap(target, bets.par)
+  }
+
+  // Like the first set of purses, these start with 1, and never stake more than they have.
+  claim if result is some(bets) {
+    (worth(bets.purses) - 1.0).abs() <= 1e-12
+      and every purse in bets.purses { purse.money > 0.0 and 0.0 <= purse.stake < 1.0 }
   }
 
   claim if result is some(bets) { 0 <= bets.slack < 2 * most_points }
