@@ -478,6 +478,28 @@ pub proof fn claims_stand_alone(a: Check, in_a: Int, b: Check, in_b: Int) {
   evidence.findings_decide(a.evidence[in_a], b.evidence[in_b])
 }
 
+// Compares a claim that has a list with the same claim and findings without one.
+pub proof fn list_settles_nothing(listed: Check, bare: Check, at: Int) {
+  require 0 <= at < listed.plan.claims.size, at < bare.plan.claims.size
+  require identical(bare.plan.claims[at], Claim { ..listed.plan.claims[at], recorded: none })
+  require listed.plan.records == bare.plan.records, identical(listed.plan.risk, bare.plan.risk)
+  require listed.evidence[at].findings == bare.evidence[at].findings
+
+  spec stated = listed.plan.claims[at]
+
+  // The list can only make the difference between being open and being confirmed by score.
+  claim listed.statuses()[at].standing == bare.statuses()[at].standing
+    or (listed.statuses()[at].standing is :open | :confirmed_by_score
+      and bare.statuses()[at].standing is :open | :confirmed_by_score)
+
+  // A list that the claim is false of makes no difference to its status at all.
+  claim if stated.recorded is some(list) and not claims.is_true(stated, list.sum(), list.size) {
+    identical(listed.statuses()[at], bare.statuses()[at])
+  }
+
+  evidence.list_only_scores(listed.evidence[at], bare.evidence[at])
+}
+
 proof fn open_claim_has_a_record(check: Check) {
   require check.evidence.any(one => one.standing() is :open)
 

@@ -1,7 +1,7 @@
 // What the drawn records say about one claim.
 
 import ./agreement { Agreement }
-import ./claims { Target }
+import ./claims { Claim, Target }
 import ./score { Risk, Score }
 import ./shape { Sample }
 
@@ -331,6 +331,31 @@ pub proof fn findings_decide(a: Evidence, b: Evidence) {
   require a.findings == b.findings, a.target.stated.recorded is none or a.drawn == b.drawn
 
   claim identical(a.score.value, b.score.value) and a.standing() == b.standing()
+}
+
+// A list changes nothing but the score, and that only if it's bet on.
+pub proof fn list_only_scores(listed: Evidence, bare: Evidence) {
+  require identical(bare.target.stated, Claim { ..listed.target.stated, recorded: none })
+  require listed.target.records == bare.target.records, listed.findings == bare.findings
+  require identical(listed.score.goal, bare.score.goal)
+
+  claim listed.standing() == bare.standing()
+    or (listed.standing() is :open | :confirmed_by_score
+      and bare.standing() is :open | :confirmed_by_score)
+  claim if listed.score.on_list is none {
+    identical(listed.score.value, bare.score.value) and listed.standing() == bare.standing()
+  }
+
+  prove listed.target.needed == bare.target.needed
+  prove every finding in bare.findings {
+    earned(listed.target, finding) == earned(bare.target, finding)
+      and breaks_bounds(listed.target, finding) == breaks_bounds(bare.target, finding)
+  }
+
+  prove listed.points == bare.points and listed.scored == bare.scored
+  prove listed.score.history == bare.score.history
+
+  if listed.score.on_list is none { score.unused_list_is_ignored(listed.score, bare.score) }
 }
 
 // The odds never favor a false claim: the records that haven't been scored, one of which is next,

@@ -11,7 +11,7 @@
 // If the claim is true of its list, most of the money goes to a second set of purses. Those bet in
 // the same way, on each record's points plus its handicap, as handicap.stet explains.
 
-import ./claims { Target, most_points }
+import ./claims { Claim, Target, most_points }
 import ./handicap { Par, handicap, par_for, total_handicap }
 import ./shape { Shape }
 
@@ -298,4 +298,30 @@ proof fn worth_of_equal(purses: [Purse], money: F64) {
   claim (worth(purses) - F64(purses.size) * money).abs() <= F64(purses.size) * 5e-15
 
   if purses.size > 0 { worth_of_equal(purses[..purses.size - 1], money) }
+}
+
+// A list that isn't bet on leaves the score as it would be with none.
+pub proof fn unused_list_is_ignored(listed: Score, bare: Score) {
+  require identical(bare.target.stated, Claim { ..listed.target.stated, recorded: none })
+  require listed.target.records == bare.target.records, identical(listed.goal, bare.goal)
+  require listed.on_list is none, listed.history == bare.history
+
+  claim identical(listed.value, bare.value)
+
+  prove identical(Shape.reported(listed.target), Shape.reported(bare.target))
+  prove identical(at_start(listed.target), at_start(bare.target))
+
+  on_file_is_ignored(at_start(bare.target), bare.goal, bare.history, listed.on_file, bare.on_file)
+}
+
+proof fn on_file_is_ignored(start: Bettor, goal: F64, history: [i128], a: [i128], b: [i128]) {
+  require start.on_list is none, a.size == history.size, b.size == history.size
+
+  claim identical(after_bets(start, goal, history, a), after_bets(start, goal, history, b))
+  claim after_bets(start, goal, history, a).on_list is none
+
+  last = history.size - 1
+  if last >= 0 {
+    on_file_is_ignored(start, goal, history[..last], a[..last], b[..last])
+  }
 }
