@@ -32,6 +32,7 @@ None.
 - A full count is only advised if it's the less work even on a hopeful reading of the findings. A finding that has come back is work done either way, even if it isn't scored yet. That advice isn't binding, and later findings can change it.
 - The forecast believes the reported average until the scored findings are 2.5 standard errors from it. It's for the one open claim that needs the most work.
 - If a claim is true of its list, the forecast and the advice start from the list in place of `reported` and `spread`. One early mismatch in a large check doesn't call for a full count.
+- A list's average is believed until the mismatches are 2.5 standard errors from it, which takes seven of one size and direction. The forecast goes back to `reported` and `spread` once the list is plainly wrong and its errors vary more than the values do.
 - If a claim is false of its list, its score, standing, forecast and advice are those that it would have with no list. It still has discrepancies.
 - A right list doesn't make a check much longer than none, and a true claim with a badly wrong list can still be confirmed by sampling.
 - The forecast doesn't learn the values' shape: it assumes the hardest values that have the average and the spread. It counts findings that aren't scored yet as work done, but doesn't read their values.

@@ -1,5 +1,5 @@
 # confident
-Checks a reported tally or quality figure against records that are slow to inspect by hand, such as ballots, invoices or packets. You state claims about the records' average, and the risk that you'll accept of confirming a false one. The package draws records at random, scores what you find, forecasts the work that's left, and tells you when to stop. Confirming a lead of 55% to 45% at a risk of 5% takes about 650 records, even out of millions.
+Checks a reported tally or quality figure against records that are slow to inspect by hand, such as ballots, invoices or packets. You state claims about the records' average, and the risk that you'll accept of confirming a false one. The package draws records at random, scores what you find, forecasts the work that's left, and tells you when to stop. Confirming a lead of 55% to 45% at a risk of 5% takes about 650 records, even out of millions. If you have [each record's value on file](#values-that-are-on-file), such as a scanner's readings, it takes about 70.
 
 Add it to a Stet program with `stet add PATH/TO/THIS/FOLDER audit/confident`.
 
@@ -54,6 +54,56 @@ A claim says that the average of a whole-number value is `:above`, `:at_least`, 
 
 `Claim.outnumbers("Ada beats Bo", 9_800, 7_600, 20_000)` makes a claim from a reported tally and its total. Report 1 for a record that's for Ada, -1 for Bo, and 0 for both or neither. To check a winner, make one such claim for each rival.
 
+## Values that are on file
+A scanner keeps its reading of each ballot, and a ledger has each invoice's amount. Give those to a claim as `recorded`: one whole number for each record, in the records' order, each from `low` to `high`. Findings that agree with the list then build the score, so the work depends on the margin and the mismatches, and hardly on how much the values vary. A lead of 51% to 49% takes about 350 ballots in place of 16,000.
+
+```stet
+import audit/confident { Check, Claim, Plan }
+
+fn scanned(ballot: Int) -> Int {
+  if ballot < 51_000 { 1 } else { -1 }
+}
+
+// Stands in for a person who reads the paper. The scanner gave Ada a few ballots that are blank.
+fn inspect(ballot: Int) -> Int {
+  if ballot < 51_000 and ballot % 200 == 0 { 0 } else { scanned(ballot) }
+}
+
+fn main() {
+  readings = List.filled_by(100_000, ballot => scanned(ballot))
+  ada_wins = Claim.outnumbers("Ada beats Bo", 51_000, 49_000, 100_000, recorded: readings)
+
+  // Roll dice for your own seed, once the list is fixed.
+  var check = Check(Plan { records: 100_000, claims: [ada_wins], risk: 0.05, seed: "35 62 14 53" })
+  while check.advice() is :keep_going | :count_everything {
+    count = if check.advice() is :keep_going { 10 } else { check.undrawn() }
+    for ballot in check.draw(count) { check.report(ballot, [inspect(ballot)]) }
+  }
+
+  Console.print("{check.advice().name} after {check.drawn().size} ballots")
+  for entry in check.discrepancies() {
+    found = if entry.found is some(value) { "{value}" } else { "missing" }
+    Console.print("ballot {entry.record} is on file as {entry.recorded}, but is {found}")
+  }
+}
+```
+
+It prints:
+
+```text
+stop_confirmed after 490 ballots
+ballot 6400 is on file as 1, but is 0
+ballot 31600 is on file as 1, but is 0
+```
+
+- **The list is part of the plan, and must be fixed before the seed is chosen.** Someone who knew the draws could write a list that gets a false claim confirmed.
+- **List a record that has nothing on file at the worst value.** That's `low` for a claim of `:above` or `:at_least`, and `high` for the others.
+- **Inspectors shouldn't see the recorded values,** or they may see what they expect. Report what each record really holds, and never a difference.
+
+A list is never trusted: a record that hasn't been inspected never counts as its recorded value, and a wrong list adds no risk. A missing record is scored as if the worst value had been found, so losing a ballot that's on file for the rival costs nothing more. Claims with and without a list can share a plan.
+
+The package adds up the list itself, and `reported` and `spread` need not agree with it. If the claim is false of the list, it's checked as if it had none, though it still has discrepancies. Otherwise the forecast and the advice start by expecting the list to be right, and follow the findings as those contradict it. A badly wrong list leaves at least a quarter of the score that there would be with none, so sampling can still confirm a true claim.
+
 ## Calls
 | Call | What it does |
 |-|-|
@@ -65,6 +115,7 @@ A claim says that the average of a whole-number value is `:above`, `:at_least`, 
 | `advice()` | `:stop_confirmed`, `:stop_unconfirmed`, `:keep_going` or `:count_everything`. |
 | `forecast()` | How many records are likely to be left `to_inspect`, and how many of those `to_draw`. |
 | `statuses()` | Each claim's `name`, `score` and `standing`. |
+| `discrepancies()` | Each finding that differs from its claim's list: the `record`, the claim's `name`, the `recorded` value and the value `found`, which is none for a missing record. They're in draw order, and in the plan's order within a record, and include findings that aren't scored yet and those of settled claims. |
 | `drawn()`, `undrawn()`, `awaited()` | The records drawn so far, how many are left, and those that still need a finding. |
 
 A standing is `:open`, `:confirmed_by_score`, `:proved` (true whatever the other records hold), `:refuted` (false whatever they hold), `:too_many_missing` or `:bounds_broken`. Its `is_confirmed()` covers the second and third.
@@ -80,7 +131,7 @@ The package reads no files, clock or randomness. To pick a check up later, or to
 ## What the risk limit needs from you
 - `records` counts every record that should exist, lost ones too, and `low` and `high` hold for all of them. The check knows of broken bounds only through `report_verified`, and can't see them in records that it doesn't draw, or whose findings you stop waiting for.
 - If a value is refused as out of bounds, look again, and give it to `report_verified` if it's real. **Never enter such a record as missing, or as the nearest bound.** That hides it from the check, which can then confirm a false claim.
-- The plan is fixed before the first draw, and its seed is chosen at random after the records are numbered. Starting again with a new seed is a second chance for a false claim.
+- The plan is fixed before the first draw, and its seed is chosen at random after the records are numbered and any lists are fixed. Starting again with a new seed is a second chance for a false claim.
 - The limit is for each claim. If any is false, the chance of `:stop_confirmed` is within it too. To limit the chance that *any* false claim is confirmed, divide the risk by the number of claims.
 
 ## How it works
@@ -88,7 +139,9 @@ Draws are a Fisher-Yates shuffle of the record numbers. Draw `t`, from 0, swaps 
 
 Each claim's score is the money of a bettor who starts with 1, and bets on each record at odds that would be fair if the claim were only just false. If it is false, the chance that she ever reaches 1 / risk is at most the risk, however often you look. score.stet has the details.
 
-Memory grows with the draws, and not with the records. A full count of two million takes about a second and 130 MB.
+If the claim is true of its list, three quarters of her money is bet on each record's value plus a handicap. That brings what's on file for every record up to one level, so an agreeing finding wins whatever its value is. The handicaps are known in advance, and the odds allow for them. handicap.stet has the details.
+
+Apart from any lists, memory grows with the draws, and not with the records. A full count of two million takes about a second and 130 MB.
 
 ## What's proved
 These hold for every plan, finding and order of calls. `stet prove` checks them.
@@ -98,6 +151,7 @@ These hold for every plan, finding and order of calls. `stet prove` checks them.
 - A plan is accepted exactly when it keeps the limits in NOTES.md, and a check then keeps to all of it.
 - A finding is accepted exactly when its record was drawn, it has a value for each claim, and it's the record's first or a repeat. `report` also needs each value to be in bounds, and then it records the same finding as `report_verified` would. An accepted finding is never replaced, and a refused one changes nothing.
 - `awaited()` is just the drawn records that have no finding, in draw order. Each status has its own claim's name, score and standing.
+- `discrepancies()` is exactly the findings that differ from their claims' lists, missing records included, in draw order and then the plan's. So the order that they came back in makes no difference.
 
 **Draws**
 - No record is drawn twice, and each is one of the plan's records.
@@ -107,29 +161,32 @@ These hold for every plan, finding and order of calls. `stet prove` checks them.
 **Scores**
 - Findings are given to the score in draw order, each once, up to the first that's still awaited. A missing record is given as the worst value, and so is a value beyond either bound.
 - Two checks of one plan that have drawn as many records, and hold the same findings, have the same statuses, whatever order the findings came in.
-- A claim's score and standing depend only on that claim, its own findings, the number of records and the risk. So one claim's broken bounds don't change another's.
-- The bettor starts with 1, to within 10^-12, and never stakes more than she has, whatever was reported.
+- A claim's score and standing depend only on that claim, its own findings, the number of records and the risk, and with a list, on which records were drawn. So one claim's broken bounds don't change another's.
+- The bettor starts with 1, to within 10^-12, and never stakes more than she has, whatever was reported. If she bets on a list too, the same goes for that second pot, and the score is three quarters of it and a quarter of the first.
 - Until the score reaches 1 / risk, each unit that's staked on a record pays `points * left / slack`, in floating point. There `points` is how far its value is from the worst, `left` is how many records haven't been scored, and `slack` is the most points that they can hold if the claim is false. With no slack there's no bet.
-- If the claim is false and its bounds hold, those records really do hold no more than the slack, whatever the missing ones held. The proof stops there, short of the risk limit itself.
+- A bet on a list pays in the same way, with the record's handicap added to `points`, and those of all the unscored records to `slack`.
+- If the claim is false and its bounds hold, those records really do hold no more than the slack, whatever the missing ones held. That goes for both kinds of bet, whatever the list holds. The proof stops there, short of the risk limit itself.
+- A claim that's false of its list has the score and standing that it would have with none.
 
 **Verdicts**
 - A claim is `:bounds_broken` exactly when a value outside its bounds has been accepted for it. So from then on it's never confirmed, whatever was found before or is found after.
 - Any other claim is `:proved` exactly when it holds with the worst value for every uninspected and missing record, and `:refuted` exactly when it fails with the best. So a `:proved` claim is true and a `:refuted` one is false, whatever those records hold from `low` to `high`.
 - It has `:too_many_missing` exactly when only a missing record could save it.
-- Otherwise it's `:confirmed_by_score` if its score is at least 1 / risk, and `:open` if not.
+- Otherwise it's `:confirmed_by_score` if its score is at least 1 / risk, and `:open` if not. A list can only change which of those two it is.
 - The advice is `:stop_confirmed` exactly when every claim is proved or confirmed by its score. It's to go on or to count exactly when a claim is open, and then a record is left to inspect.
 - A full count of the records that haven't been inspected is never advised if it's more work than the forecast.
 - The forecast is 0 exactly when no claim is open. It never asks for more draws than there are records left, or counts on more findings than are awaited.
 
 ## What's only tested
-- **The risk limit itself.** It follows from the proved bets by Ville's inequality, if the draws are random and rounding is negligible, and that step isn't proved. Tests check that no bet on a false claim is expected to gain, with values up to nearly the whole range of an Int and up to 2^56 records. They also work out the exact risk over every draw order of small sets of records, and count false confirmations in 6,000 longer runs.
+- **The risk limit itself.** It follows from the proved bets by Ville's inequality, if the draws are random and rounding is negligible, and that step isn't proved. Tests check that no bet on a false claim is expected to gain, with values up to nearly the whole range of an Int and up to 2^56 records. They also work out the exact risk over every draw order of small sets of records, and count false confirmations in 6,000 longer runs. For claims with lists, they check the bets and the exact risk on up to 30 records, and count false confirmations in 4,000 more runs.
 - That real seeds give every order about equally often.
 - That losing a record whose value is in bounds never helps a claim to be confirmed by its score.
-- That the bets are bold enough to confirm a true claim soon.
+- That the bets are bold enough to confirm a true claim soon, with a list that's right, slightly wrong or badly wrong, or with none. No list leaves less than a quarter of the score.
+- That a list which the claim is false of changes neither the forecast nor the advice.
 - That a full count is advised when it should be, and that neither that nor the forecast depends on the order of findings.
 - That a claim with broken bounds adds nothing to the forecast for the others.
-- The size of the forecast. For the tests' votes, fault rates and weights, it's within a quarter of the average work if the report and its spread are right. One check can easily take half or double that.
-- That you can ask for the advice, the forecast and the statuses after each of a million findings, in seconds all told. The same goes for `awaited()`, while its list is short.
+- The size of the forecast. For the tests' votes, fault rates and weights, it's within a quarter of the average work if the report and its spread are right. One check can easily take half or double that. With a right list, it's within a quarter of each tested check's work, but can be too high if a few large values carry the margin.
+- That you can ask for the advice, the forecast and the statuses after each of a million findings, in seconds all told. The same goes for `awaited()` and `discrepancies()`, while their lists are short. With a list, two million findings and all those questions take about 15 seconds.
 - Which error a refusal gives and what its text says, and the average and spread that `Claim.outnumbers` works out.
 
 No rule is left to a check at run time, apart from refusing a bad plan or finding.

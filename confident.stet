@@ -418,8 +418,8 @@ pub fn Check.advice(self) -> Advice {
   :keep_going
 }
 
-// Forecasts from the reported figures at first, and from the findings as they contradict those.
-// It's a typical amount and not a limit: luck can easily halve it or double it.
+// Forecasts from the lists or the reported figures at first, and then from the findings as they
+// contradict those. It's a typical amount and not a limit: luck can easily halve it or double it.
 pub fn Check.forecast(self) -> Forecast {
   claim terminates
   claim result.to_draw <= @undrawn() and result.to_draw <= result.to_inspect
