@@ -346,14 +346,10 @@ pub proof fn list_only_scores(listed: Evidence, bare: Evidence) {
     identical(listed.score.value, bare.score.value) and listed.standing() == bare.standing()
   }
 
-  prove listed.target.needed == bare.target.needed
   prove every finding in bare.findings {
     earned(listed.target, finding) == earned(bare.target, finding)
       and breaks_bounds(listed.target, finding) == breaks_bounds(bare.target, finding)
   }
-
-  prove listed.points == bare.points and listed.scored == bare.scored
-  prove listed.score.history == bare.score.history
 
   if listed.score.on_list is none { score.unused_list_is_ignored(listed.score, bare.score) }
 }

@@ -308,9 +308,6 @@ pub proof fn unused_list_is_ignored(listed: Score, bare: Score) {
 
   claim identical(listed.value, bare.value)
 
-  prove identical(Shape.reported(listed.target), Shape.reported(bare.target))
-  prove identical(at_start(listed.target), at_start(bare.target))
-
   on_file_is_ignored(at_start(bare.target), bare.goal, bare.history, listed.on_file, bare.on_file)
 }
 
