@@ -215,6 +215,10 @@ pub fn total(purses: [Purse]) -> F64 {
 pub fn Purse.growth(self, payout: F64) -> F64 { 1.0 - @stake + @stake * payout }
 
 fn opening_purses(target: Target) -> List<Purse> {
+  // The bettor starts with 1, give or take rounding, and never stakes more than she has.
+  claim (worth(result) - 1.0).abs() <= 1e-12
+  claim every purse in result { purse.money > 0.0 and 0.0 <= purse.stake < 1.0 }
+
   even = F64(target.needed - 1) / F64(target.span() * target.records)
   purses_for(Shape.reported(target), even, target.records)
 }
@@ -242,7 +246,6 @@ fn opening_list_bets(target: Target) -> ListBets? {
 
 // `even` is the highest mean, on the Shape's scale, at which the claim is false.
 fn purses_for(expected: Shape, even: F64, records: Size) -> List<Purse> {
-  // The bettor starts with 1, give or take rounding, and never stakes more than she has.
   claim (worth(result) - 1.0).abs() <= 1e-12
   claim every purse in result { purse.money > 0.0 and 0.0 <= purse.stake < 1.0 }
 
