@@ -1,25 +1,30 @@
 # Notes
 
 ## Open questions about the spec
-None.
+- **May a revision change the bets on records that are already drawn?** The ticket has the bets go by the new figures "from then on". But a drawn record may have been seen, and someone who revised to suit it could get any false claim confirmed, against rule 2. So the bets change from the next draw, and the forecast and the advice change at once.
+- **Should a revision come with a fresh seed?** Anyone who has the seed can work out the next draws. If they also know what those records hold, they can choose figures to suit them, and the package can't tell. Only a new seed would stop that, and rule 8 rules it out. For now rule 2 relies on the user here, and README.md says so.
 
 ## Rules that must always hold
 1. No record is drawn twice, and every record that's left is as likely as any other to be next.
-2. A false claim whose bounds hold is confirmed no more often than the risk that I chose, whatever figure was reported and whatever its list holds.
+2. A false claim whose bounds hold is confirmed no more often than the risk that I chose, whatever figure was reported and whatever its list holds. That goes for any revisions too, if they're chosen without knowing which records will be drawn next.
 3. A claim is confirmed only when its score has reached 1 / risk, or the inspected records prove it outright.
 4. What's settled outright is right, whatever the other records hold within the bounds.
-5. The order in which findings come back makes no difference: they're scored in draw order, each once.
+5. The order in which findings come back makes no difference: they're scored in draw order, each once. Nor does it matter whether one comes back before or after a revision.
 6. A missing record counts as the worst possible value, so losing one that's in bounds never helps a claim.
 7. A finding that's refused changes nothing, and one that's accepted is never replaced.
 8. The draws follow README.md's recipe from the plan's whole seed, so that anyone can repeat them.
 9. Each status is its own claim's, under that claim's name.
-10. No plan, finding or order of calls makes the package panic or loop forever.
+10. No plan, finding, revision or order of calls makes the package panic or loop forever.
 11. Nobody is sent to a full count that's more work than the forecast.
 12. Asking how a check stands doesn't take a pass over its findings, or over a list.
 13. Once a verified value outside a claim's bounds is accepted, that claim is never confirmed, whatever was found before or is found after.
 14. One claim's broken bounds change no other claim's score or standing.
 15. A list never changes what's settled outright: a record that hasn't been inspected never counts as its recorded value.
 16. The discrepancies are exactly the findings that differ from the lists, whatever order they came back in.
+17. At the moment of a revision, no status, draw, finding or discrepancy changes.
+18. Revising one claim never changes another's score or standing.
+19. A refused revision changes nothing.
+20. A revision never changes the bet on a record that has already been drawn.
 
 ## Other rules that a user would notice
 - A score waits for findings that were drawn earlier, but settling a claim outright uses every finding that has come back.
@@ -39,3 +44,8 @@ None.
 - A plan needs from 1 to 2^56 records, at least one claim, a seed that isn't blank, and a `count_cost` above 0 and at most 1. Its risk is above 0 and below 1, and not so tiny that 1 / risk overflows.
 - Each claim in a plan needs a `low` that's less than its `high`, a `reported` average from `low` to `high`, and a `per` of at least 1. A `spread` is finite and not negative.
 - A `recorded` list needs one value for each record, each from `low` to `high`, so an empty list is refused. A plan is only refused as `:recorded` if none of its claims has another flaw.
+- A revision is refused if there's no such claim, and otherwise as a plan would be for those figures, with `:reported` before `:spread`.
+- Revising before the first draw is the same as having had those figures in the plan. Giving a claim the figures that it has changes nothing.
+- Of several revisions between two draws, only the last is bet on. So one that's undone before the next draw costs nothing.
+- Revising very often doesn't stop a true claim from being confirmed by sampling, even if the figures are wrong.
+- A revision never reopens a settled claim. If its score is still moving with later findings, that goes by the new figures.
