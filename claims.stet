@@ -23,6 +23,9 @@ pub data Claim {
   recorded: List<Int>? = none,
 }
 
+// The parts of a claim that can be revised during a check.
+pub data Figures { reported: F64, spread: F64? }
+
 // What's wrong with a claim.
 pub type Flaw = bounds | per | reported | spread | tally | recorded
 
@@ -118,8 +121,17 @@ pub fn check_figures(stated: Claim) fails Flaw {
 
   if stated.low >= stated.high { fail :bounds }
   if stated.per < 1 { fail :per }
-  if not (F64(stated.low) <= stated.reported <= F64(stated.high)) { fail :reported }
-  if stated.spread is some(spread) and not (spread.is_finite() and spread >= 0.0) { fail :spread }
+  figures_of(stated).check_for(stated)
+}
+
+pub fn figures_of(stated: Claim) -> Figures {
+  Figures { reported: stated.reported, spread: stated.spread }
+}
+
+// Looks for a flaw that the claim would have with these figures in place of its own.
+pub fn Figures.check_for(self, stated: Claim) fails Flaw {
+  if not (F64(stated.low) <= @reported <= F64(stated.high)) { fail :reported }
+  if @spread is some(spread) and not (spread.is_finite() and spread >= 0.0) { fail :spread }
 }
 
 pub fn Target.new(stated: Claim, records: Size) -> Target fails Flaw {

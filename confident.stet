@@ -6,7 +6,7 @@ pub module
 // A check holds hours of work by hand, so no plan, finding or order of calls may crash it.
 must not panic
 
-import ./claims { Target }
+import ./claims { Figures, Target }
 import ./deck { Deck }
 import ./discrepancy { due, entries_at, is_noted }
 import ./evidence { Evidence, Finding, records_awaited }
@@ -74,6 +74,18 @@ FindingError is Shown {
   }
 }
 
+// Why a revision was refused. The flaw is `:reported` or `:spread`.
+pub type RevisionError = no_such_claim(Int) | bad_claim(name: Text, flaw: Flaw)
+
+RevisionError is Shown {
+  fn text(self) -> Text {
+    match self {
+      :no_such_claim(at) => "there's no claim {at} in the plan, whose claims count from 0"
+      :bad_claim(name, flaw) => "in the claim \"{name}\", {flaw}"
+    }
+  }
+}
+
 // How one claim stands.
 pub data Status {
   name: Text,
@@ -113,8 +125,9 @@ pub type Check {
   // asking for the discrepancies doesn't take a pass over the findings.
   mismatched: List<Int>,
 }
-  // A check keeps to the whole of the plan that it started with.
-  claim every method { identical(@plan, old @plan) }
+  // A check keeps to the whole of the plan that it started with, but for figures that are revised
+  // before the first draw.
+  claim every method except [revise] { identical(@plan, old @plan) }
   claim @deck.size == @plan.records and @deck.seed == @plan.seed
   claim identical(@risk, @plan.risk) and identical(@count_cost, @plan.count_cost)
   claim @evidence.size == @plan.claims.size and @evidence.size >= 1
@@ -329,6 +342,22 @@ fn add_to_each(edit all: List<Evidence>, turn: Int, findings: [Finding], drawn: 
   }
 
   for at, edit one in all { one.add(turn, findings[at], drawn) }
+}
+
+// Replaces both figures of the claim that's at this place in the plan, from 0. Its score so far is
+// kept.
+pub fn Check.revise(edit self, at: Int, reported: F64, spread: F64? = none) fails RevisionError {
+  one = @evidence.get(at) else fail :no_such_claim(at)
+  figures = Figures { reported, spread }
+  figures.check_for(one.target.stated) catch flaw { fail :bad_claim(one.target.stated.name, flaw) }
+  if figures == one.figures { return }
+  if not @deck.drawn.is_empty() { return @evidence[at].revise(figures) }
+
+  // Nothing has been bet yet, so the plan itself can change.
+  stated = Claim { ..one.target.stated, reported, spread }
+  target = Target(stated, @deck.size) catch flaw { fail :bad_claim(stated.name, flaw) }
+  @evidence[at] = Evidence(target, @risk)
+  @plan = proof_only(Plan { ..@plan, claims: @plan.claims.with_item_at(at, stated) })
 }
 
 // The records that have been drawn, in order.

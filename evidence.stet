@@ -1,9 +1,9 @@
 // What the drawn records say about one claim.
 
 import ./agreement { Agreement }
-import ./claims { Claim, Target }
+import ./claims { Claim, Figures, Target, figures_of }
 import ./score { Risk, Score }
-import ./shape { Sample }
+import ./shape { Sample, Shape }
 
 // A value is kept as it was given, even if it's outside the bounds.
 pub type Finding = awaited | missing | value(Int)
@@ -30,6 +30,8 @@ const block_size = 1024
 
 pub type Evidence {
   pub readonly target: Target,
+  // The target's figures, or those that it was last revised to.
+  pub readonly figures: Figures,
   // One for each record that has been drawn, in draw order.
   pub readonly findings: List<Finding>,
   pub readonly drawn: ProofOnly<List<Int>>,
@@ -76,6 +78,7 @@ pub fn Evidence.new(target: Target, risk: Risk) -> Evidence {
   opening = Score(target, risk)
   Evidence {
     agreement: opening.on_list.map(bets => Agreement(target, bets.par)),
+    figures: figures_of(target.stated),
     target,
     findings: [],
     drawn: proof_only([]),
@@ -126,6 +129,11 @@ pub fn Evidence.add(edit self, turn: Int, finding: Finding, drawn: [Int]) {
     @scored += 1
   }
 }
+
+pub fn Evidence.revise(edit self, figures: Figures) { @figures = figures }
+
+// The shape that the records have if the latest figures are right.
+pub fn Evidence.reported(self) -> Shape { Shape.reported(@target, @figures) }
 
 // How many records have to be inspected before `count` more are scored. A finding that came back
 // early is work that's already done.

@@ -119,8 +119,8 @@ fn shape_against_list(shares: Sample, error: F64, bad_luck: F64) -> Shape {
 // those that have been seen.
 fn hopeful_shape(evidence: Evidence) -> Shape {
   reach = evidence.sample.mean + errors_to_give_up * standard_error(evidence)
-  mean = min(Shape.reported(evidence.target).mean, reach)
-  if evidence.target.stated.spread is not none { return Shape { ..pooled_shape(evidence), mean } }
+  mean = min(evidence.reported().mean, reach)
+  if evidence.figures.spread is not none { return Shape { ..pooled_shape(evidence), mean } }
 
   // Whole numbers have to vary a little, if their mean isn't one.
   span = F64(evidence.target.span())
@@ -131,7 +131,7 @@ fn hopeful_shape(evidence: Evidence) -> Shape {
 // A close margin is lost in the noise of a small sample, so going by the findings alone would make
 // the forecast swing wildly. It moves from the report toward them as they contradict it.
 fn likely_shape(evidence: Evidence) -> Shape {
-  reported = Shape.reported(evidence.target)
+  reported = evidence.reported()
   seen = evidence.sample.mean
   surprise = (reported.mean - seen).abs()
   noise = errors_to_doubt * standard_error(evidence)
@@ -142,8 +142,8 @@ fn likely_shape(evidence: Evidence) -> Shape {
 // The report counts for a few records, so that a few alike don't look like certainty. It counts for
 // fewer if its spread was only assumed.
 fn pooled_shape(evidence: Evidence) -> Shape {
-  weight = if evidence.target.stated.spread is none { 2.0 } else { 10.0 }
-  evidence.sample.pooled_with(Shape.reported(evidence.target), weight)
+  weight = if evidence.figures.spread is none { 2.0 } else { 10.0 }
+  evidence.sample.pooled_with(evidence.reported(), weight)
 }
 
 // How far the findings' mean is likely to be from that of all the records.
@@ -152,8 +152,8 @@ fn standard_error(evidence: Evidence) -> F64 {
 
   // Findings understate the variance until a rare value has turned up, so the report has a say.
   pooled = pooled_shape(evidence)
-  var reported = Shape.reported(evidence.target)
-  if evidence.target.stated.spread is none { reported.width = pooled.width }
+  var reported = evidence.reported()
+  if evidence.figures.spread is none { reported.width = pooled.width }
   variance = max(pooled.variance(), reported.variance())
   unseen_share = F64(evidence.score.left) / F64(evidence.target.records)
   (variance / F64(evidence.scored) * unseen_share).sqrt()

@@ -11,7 +11,7 @@
 // If the claim is true of its list, most of the money goes to a second set of purses. Those bet in
 // the same way, on each record's points plus its handicap, as handicap.stet explains.
 
-import ./claims { Claim, Target, most_points }
+import ./claims { Claim, Target, figures_of, most_points }
 import ./handicap { Par, handicap, par_for, total_handicap }
 import ./shape { Shape }
 
@@ -220,7 +220,7 @@ fn opening_purses(target: Target) -> List<Purse> {
   claim every purse in result { purse.money > 0.0 and 0.0 <= purse.stake < 1.0 }
 
   even = F64(target.needed - 1) / F64(target.span() * target.records)
-  purses_for(Shape.reported(target), even, target.records)
+  purses_for(Shape.reported(target, figures_of(target.stated)), even, target.records)
 }
 
 // If the list is right, each record comes to par, which is 1 on this scale.

@@ -1,7 +1,7 @@
 // A rough description of the records' values, which guides the bets and the forecast. A wrong one
 // costs work, but can't add risk.
 
-import ./claims { Target }
+import ./claims { Figures, Target }
 
 // Values are scaled so that the worst is 0 and the best is 1.
 pub data Shape {
@@ -16,12 +16,11 @@ pub fn Shape.new(mean: F64, variance: F64) -> Shape {
   Shape { mean, width: if variance < widest { variance / widest } else { 1.0 } }
 }
 
-// The shape that the records have if the report is right.
-pub fn Shape.reported(target: Target) -> Shape {
-  stated = target.stated
+// The shape that the records have if these figures are right.
+pub fn Shape.reported(target: Target, figures: Figures) -> Shape {
   span = F64(target.span())
-  mean = min((stated.reported - F64(target.worst())).abs() / span, 1.0)  // Rounding may pass 1.
-  spread = stated.spread else return Shape { mean, width: 1.0 }
+  mean = min((figures.reported - F64(target.worst())).abs() / span, 1.0)  // Rounding may pass 1.
+  spread = figures.spread else return Shape { mean, width: 1.0 }
   Shape(mean, (spread / span).powi(2))
 }
 

@@ -63,3 +63,12 @@ pub fn grams(record: Int) -> Int { 495 + record % 21 }
 pub fn inspect(edit check: Check, count: Size, value_of: fn(Int) -> Int) {
   for record in check.draw(count) { check.report(record, [value_of(record)]) }
 }
+
+// The claim that Ada outnumbers Bo, from a tally that gives her `count`, with no list.
+pub fn tally(count: Int, out_of: Int) -> Claim {
+  Claim.outnumbers("Ada", count, out_of - count, out_of)
+}
+
+pub fn revise_to(edit check: Check, corrected: Claim, at: Int = 0) {
+  check.revise(at, corrected.reported, corrected.spread)
+}

@@ -1,0 +1,129 @@
+// Revising a claim's figures during a check.
+
+import confident { Check, Claim, Plan, RevisionError }
+import ./samples { ada_has, ballot, check_of, fill, grams, inspect, revise_to, tally }
+
+fn is_alike(a: Check, b: Check) -> Bool {
+  a.statuses() == b.statuses() and a.forecast() == b.forecast() and a.advice() == b.advice()
+}
+
+// Samples until the claim is confirmed, expecting the two checks to give the same answers all the
+// way. It returns how many records that took in all.
+fn finish_alike(take a: Check, take b: Check, value_of: fn(Int) -> Int) -> Int {
+  expect is_alike(a, b)
+  while a.statuses()[0].standing is :open {
+    inspect(edit a, 1, value_of)
+    inspect(edit b, 1, value_of)
+    expect is_alike(a, b)
+  }
+
+  expect a.advice() == :stop_confirmed
+  a.drawn().size
+}
+
+// A right tally of 5,500 in 10,000, after this many findings.
+fn ada_leads(findings: Size) -> Check {
+  var check = check_of(tally(5_500, 10_000), 10_000, 1)
+  inspect(edit check, findings, record => ballot(record, 5_500))
+  check
+}
+
+test "revising before the first draw is the same as planning with those figures" {
+  var check = check_of(tally(5_000, 10_000), 10_000, 1)
+  expect check.advice() == :count_everything
+  revise_to(edit check, tally(5_500, 10_000))
+  expect check.advice() == :keep_going and check.forecast().to_inspect == 607
+  expect finish_alike(check, ada_leads(0), record => ballot(record, 5_500)) == 854
+}
+
+test "a claim that's revised before the first draw keeps its list" {
+  right = ada_has(5_100, 10_000)
+  var check = check_of(Claim { ..tally(5_500, 10_000), recorded: right.recorded }, 10_000, 1)
+  revise_to(edit check, right)
+  expect finish_alike(check, check_of(right, 10_000, 1), record => ballot(record, 5_100)) == 348
+}
+
+test "a revision replaces the spread, even with none" {
+  unrevised = check_of(fill(none), 100_000, 1)
+  var check = copy unrevised
+  expect check.forecast().to_inspect == 11_378
+  check.revise(0, 505.0, 6.0)
+  expect check.forecast().to_inspect == 344
+  check.revise(0, 505.0)
+  expect check.forecast().to_inspect == 11_378
+  expect finish_alike(check, unrevised, grams) == 651
+}
+
+test "the figures that a claim already has change nothing" {
+  var check = ada_leads(0), unrevised = ada_leads(0)
+  while check.advice() is :keep_going {
+    inspect(edit check, 1, record => ballot(record, 5_500))
+    inspect(edit unrevised, 1, record => ballot(record, 5_500))
+    revise_to(edit check, tally(5_500, 10_000))
+    expect is_alike(check, unrevised)
+  }
+
+  expect check.advice() == :stop_confirmed and check.drawn().size == 854
+}
+
+test "a settled claim can be revised, and stays as it is" {
+  var confirmed = ada_leads(854)
+  revise_to(edit confirmed, tally(4_500, 10_000))
+  expect confirmed.statuses()[0].standing == :confirmed_by_score
+  expect (confirmed.statuses()[0].score - 20.32).abs() < 0.005
+  expect confirmed.forecast().to_inspect == 0 and confirmed.advice() == :stop_confirmed
+  inspect(edit confirmed, 10, _ => -1)
+  expect confirmed.statuses() == ada_leads(854).statuses()
+
+  var broken = ada_leads(0)
+  broken.report_verified(broken.draw(1)[0], [2])
+  revise_to(edit broken, tally(6_000, 10_000))
+  expect broken.statuses()[0].standing == :bounds_broken
+}
+
+test "a bad revision is refused, and changes nothing" {
+  findings = each(0, 100)
+  var check = ada_leads(findings)
+  for at in [-1, 1, Int.min_value(), Int.max_value()] {
+    for reported in [0.2, 2.0] { expect check.revise(at, reported) fails :no_such_claim(at) }
+  }
+
+  for reported in [1.5, -1.5, F64.nan()] {
+    expect check.revise(0, reported) fails :bad_claim("Ada", :reported)
+    expect check.revise(0, reported, -1.0) fails :bad_claim("Ada", :reported)
+  }
+
+  for spread in [-1.0, F64.nan(), F64.infinity()] {
+    expect check.revise(0, 0.2, spread) fails :bad_claim("Ada", :spread)
+  }
+
+  expect finish_alike(check, ada_leads(findings), record => ballot(record, 5_500)) == 854
+}
+
+test "a revision can go right up to either bound, with no spread at all" {
+  var check = ada_leads(each(0, 100))
+  expect check.revise(0, each(1.0, -1.0), 0.0) succeeds
+}
+
+test "a revision is judged by its own claim's bounds, and refused under its name" {
+  var check =
+    Check(Plan { records: 100, claims: [tally(55, 100), fill(none)], risk: 0.05, seed: "1" })
+  _ = check.draw(each(0, 1))
+  expect check.revise(1, 510.0) succeeds
+  expect check.revise(0, 510.0) fails :bad_claim("Ada", :reported)
+  expect check.revise(1, -0.5) fails :bad_claim("fill", :reported)
+  expect "{RevisionError.bad_claim("fill", :reported)}"
+    == `in the claim "fill", the reported average must be from low to high`
+  expect "{RevisionError.no_such_claim(2)}"
+    == "there's no claim 2 in the plan, whose claims count from 0"
+}
+
+test "the advice goes by the new figures at once" {
+  var check = check_of(tally(5_000, 10_000), 10_000, 1)
+  inspect(edit check, 50, record => ballot(record, 5_500))
+  expect check.advice() == :count_everything
+  revise_to(edit check, tally(5_500, 10_000))
+  expect check.advice() == :keep_going
+  revise_to(edit check, tally(4_900, 10_000))
+  expect check.advice() == :count_everything
+}
