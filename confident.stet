@@ -345,7 +345,7 @@ fn add_to_each(edit all: List<Evidence>, turn: Int, findings: [Finding], drawn: 
 }
 
 // Replaces both figures of the claim that's at this place in the plan, from 0. Its score so far is
-// kept.
+// kept. The forecast and the advice go by the new figures at once, and the bets from the next draw.
 pub fn Check.revise(edit self, at: Int, reported: F64, spread: F64? = none) fails RevisionError {
   one = @evidence.get(at) else fail :no_such_claim(at)
   figures = Figures { reported, spread }

@@ -32,6 +32,8 @@ pub type Evidence {
   pub readonly target: Target,
   // The target's figures, or those that it was last revised to.
   pub readonly figures: Figures,
+  // Each revision, by how many records had been drawn, which is the turn that it's first bet on.
+  pub readonly revisions: Map<Int, Figures>,
   // One for each record that has been drawn, in draw order.
   pub readonly findings: List<Finding>,
   pub readonly drawn: ProofOnly<List<Int>>,
@@ -79,6 +81,7 @@ pub fn Evidence.new(target: Target, risk: Risk) -> Evidence {
   Evidence {
     agreement: opening.on_list.map(bets => Agreement(target, bets.par)),
     figures: figures_of(target.stated),
+    revisions: Map(),
     target,
     findings: [],
     drawn: proof_only([]),
@@ -123,14 +126,19 @@ pub fn Evidence.add(edit self, turn: Int, finding: Finding, drawn: [Int]) {
   while @scored < @findings.size and @findings[@scored] is not :awaited {
     points = earned(@target, @findings[@scored])
     on_file = @target.points_on_file(drawn[@scored])
-    @score.add(points, on_file)
+    @score.add(points, on_file, revised_shape(@target, @revisions, @scored))
     @sample.add(F64(points) / F64(@target.span()))
     if edit @agreement is some(so_far) { so_far.add(points, on_file, @target.span()) }
     @scored += 1
   }
 }
 
-pub fn Evidence.revise(edit self, figures: Figures) { @figures = figures }
+// The bets change from the next draw. A record that's already drawn may have been seen, even if its
+// finding isn't back, and a bet that was chosen to suit it wouldn't be fair.
+pub fn Evidence.revise(edit self, figures: Figures) {
+  @figures = figures
+  @revisions[@findings.size] = figures
+}
 
 // The shape that the records have if the latest figures are right.
 pub fn Evidence.reported(self) -> Shape { Shape.reported(@target, @figures) }
@@ -461,6 +469,10 @@ proof fn findings_bound_truth(target: Target, findings: [Finding], truth: [Int])
     last = truth.size - 1
     findings_bound_truth(target, findings[..min(findings.size, last)], truth[..last])
   }
+}
+
+fn revised_shape(target: Target, revisions: Map<Int, Figures>, turn: Int) -> Shape? {
+  Shape.reported(target, try revisions.get(turn))
 }
 
 fn breaks_bounds(target: Target, finding: Finding) -> Bool {

@@ -8,6 +8,9 @@
 // How much to stake depends on the true margin, which nobody knows. So the money is split among
 // purses that each stake their own fixed share, and the best of them soon holds most of it.
 //
+// When the reported figures are revised, the purse that follows them takes a new stake, and some of
+// the money is dealt out afresh. Any stakes are fair, so long as they're set before the draw.
+//
 // If the claim is true of its list, most of the money goes to a second set of purses. Those bet in
 // the same way, on each record's points plus its handicap, as handicap.stet explains.
 
@@ -17,6 +20,11 @@ import ./shape { Shape }
 
 // The share of the money that starts in the purse that suits the reported figure.
 const trust_in_report = 0.75
+
+// The share of the money that the first revision deals out afresh. The nth deals out an nth of
+// this, or frequent revisions would keep taking money from the best purses to feed those that lose
+// it.
+const first_redeal = 0.75
 
 // The share of the money that's bet on a list. The rest is bet as if there were none, so no list
 // leaves the score below a quarter of what it would have been.
@@ -33,12 +41,19 @@ pub type Risk = F64 where 0.0 < it < 1.0 and (1.0 / it).is_finite()
 
 pub data Purse { stake: F64, money: F64 }
 
+const no_purse = Purse { stake: 0.0, money: 0.0 }
+
+// What the first set of purses was last dealt for, and how many revisions have led to that. `even`
+// stays as it was at the start. If it followed the findings, a lost record could improve a stake.
+pub data Deal { expected: Shape, even: F64, records: Size, revisions: F64 }
+
 // The bets on a list. Their slack is the Score's, plus the handicaps of the records that are left.
 pub data ListBets { par: Par, purses: List<Purse>, slack: i128 }
 
 pub type Score {
   // Each set of purses starts with 1.
   pub readonly purses: List<Purse>,
+  pub readonly deal: Deal,
   pub readonly on_list: ListBets?,
   // The purses' total, or a blend of the two sets'. It stops changing once it has reached the goal.
   pub readonly value: F64,
@@ -150,6 +165,7 @@ pub fn Score.new(target: Target, risk: Risk) -> Score {
 
   Score {
     purses: opening_purses(target),
+    deal: opening_deal(target),
     on_list: opening_list_bets(target),
     value: 1.0,
     goal: 1.0 / risk,
@@ -163,14 +179,20 @@ pub fn Score.new(target: Target, risk: Risk) -> Score {
 
 pub fn Score.has_crossed(self) -> Bool { @value >= @goal }
 
-// Settles the bets on the next record, which has earned these points, and has those on file.
-pub fn Score.add(edit self, points: i128, on_file: i128) {
+// Settles the bets on the next record, which has earned these points, and has those on file. If the
+// claim was revised just before that record was drawn, `revised` is the shape of its new figures.
+pub fn Score.add(edit self, points: i128, on_file: i128, revised: Shape? = none) {
   require @left >= 1, 0 <= points < 1 << 64, on_file >= 0
 
   claim @history == old @history + [points] and identical(@goal, old @goal)
   claim @on_file == old @on_file + [on_file] and identical(@target, old @target)
   claim @left == old @left - 1 and @slack == old @slack - points
   claim if (old self).has_crossed() { @has_crossed() }
+
+  if revised is some(expected) and expected != @deal.expected {
+    @deal = @deal.revised_to(expected)
+    @purses = dealt_again(@purses, @deal)
+  }
 
   // With no slack there are no fair odds, but the next point that's earned proves the claim.
   is_betting = not @has_crossed()
@@ -219,8 +241,35 @@ fn opening_purses(target: Target) -> List<Purse> {
   claim (worth(result) - 1.0).abs() <= 1e-12
   claim every purse in result { purse.money > 0.0 and 0.0 <= purse.stake < 1.0 }
 
-  even = F64(target.needed - 1) / F64(target.span() * target.records)
-  purses_for(Shape.reported(target, figures_of(target.stated)), even, target.records)
+  deal = opening_deal(target)
+  purses_for(deal.expected, deal.even, deal.records)
+}
+
+fn opening_deal(target: Target) -> Deal {
+  Deal {
+    expected: Shape.reported(target, figures_of(target.stated)),
+    even: F64(target.needed - 1) / F64(target.span() * target.records),
+    records: target.records,
+    revisions: 0.0,
+  }
+}
+
+fn Deal.revised_to(self, expected: Shape) -> Deal {
+  Deal { ..self, expected, revisions: @revisions + 1.0 }
+}
+
+// Each purse puts the same share of its money in a pot, which is dealt out as it would have been at
+// the start. The ladder's stakes never change. The purse after them follows the report, and stakes
+// nothing while that gives no reason to bet.
+fn dealt_again(purses: [Purse], deal: Deal) -> List<Purse> {
+  fresh = purses_for(deal.expected, deal.even, deal.records)
+  share = first_redeal / deal.revisions
+  pot = share * total(purses)
+  List.filled_by(max(purses.size, fresh.size), at => {
+    held = purses.get(at) else no_purse
+    dealt = fresh.get(at) else no_purse
+    Purse { stake: dealt.stake, money: (1.0 - share) * held.money + pot * dealt.money }
+  })
 }
 
 // If the list is right, each record comes to par, which is 1 on this scale.

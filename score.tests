@@ -30,6 +30,21 @@ test "even a report of no faults keeps something back for one" {
   expect after(Score(majority(1000, 1.0), 0.05), [0]).purses.all(purse => purse.money > 0.001)
 }
 
+test "a revision deals most of the money afresh, and the next one half as much" {
+  var score = Score(majority(1000, 0.5), 0.05)
+  rungs = score.purses.size
+  score.deal = score.deal.revised_to(Shape { mean: 0.6, width: 1.0 })
+  once = dealt_again(score.purses, score.deal)
+  expect once.size == rungs + 1 and once[rungs].stake.is_near(0.2, 1e-12)
+  expect once[rungs].money.is_near(0.75 * 0.75, 1e-12) and total(once).is_near(1.0, 1e-12)
+
+  // A tie gives no reason to bet, so the money that stays in the last purse isn't staked.
+  twice = dealt_again(once, score.deal.revised_to(Shape { mean: 0.5, width: 1.0 }))
+  expect twice[rungs].stake == 0.0 and total(twice).is_near(1.0, 1e-12)
+  expect twice[rungs].money.is_near(0.75 * 0.75 * (1.0 - 0.375), 1e-12)
+  expect twice[..rungs].map(purse => purse.stake) == score.purses.map(purse => purse.stake)
+}
+
 test "a score that has crossed stays there" {
   crossed = after(Score(majority(1000, 0.9), 0.05), List.filled(10, 1))
   expect crossed.has_crossed() and after(crossed, List.filled(100, 0)).value == crossed.value

@@ -127,3 +127,51 @@ test "the advice goes by the new figures at once" {
   revise_to(edit check, tally(4_900, 10_000))
   expect check.advice() == :count_everything
 }
+
+test "a revision keeps the score so far, and the bets then follow it" {
+  (typed, real) = each((505_000, 550_000), (600_000, 520_000))
+  var check = check_of(tally(typed, 1_000_000), 1_000_000, 1)
+  inspect(edit check, 50, record => ballot(record, real))
+  var unrevised = copy check
+  revise_to(edit check, tally(real, 1_000_000))
+  expect check.statuses() == unrevised.statuses() and check.statuses()[0].standing == :open
+
+  // A bigger lead calls for a bolder bet, which wins more.
+  inspect(edit check, 1, _ => 1)
+  inspect(edit unrevised, 1, _ => 1)
+  expect (check.statuses()[0].score > unrevised.statuses()[0].score) == (real > typed)
+}
+
+test "a revision that's undone before the next draw costs nothing" {
+  var check = ada_leads(100)
+  revise_to(edit check, tally(9_000, 10_000))
+  revise_to(edit check, tally(5_500, 10_000))
+  expect finish_alike(check, ada_leads(100), record => ballot(record, 5_500)) == 854
+}
+
+test "revising one claim leaves another alone, even under the same name" {
+  stated = tally(5_500, 10_000)
+  var both = Check(Plan { records: 10_000, claims: [stated, stated], risk: 0.05, seed: "1" })
+  var alone = ada_leads(0)
+  while both.statuses().any(status => status.standing is :open) {
+    if both.drawn().size == 100 { revise_to(edit both, tally(7_000, 10_000), at: 1) }
+    record = both.draw(1)[0]
+    both.report(record, [ballot(record, 5_500), ballot(record, 5_500)])
+    inspect(edit alone, 1, drawn => ballot(drawn, 5_500))
+    expect both.statuses()[0] == alone.statuses()[0]
+    expect (both.statuses()[1] == alone.statuses()[0]) == (both.drawn().size <= 100)
+  }
+}
+
+test "a revision doesn't change the bets on records that are already drawn" {
+  var check = ada_leads(0)
+  batch = check.draw(100)
+  for record in batch[50..] { check.report(record, [ballot(record, 5_500)]) }
+  revise_to(edit check, tally(9_000, 10_000))
+  for record in batch[..50] { check.report(record, [ballot(record, 5_500)]) }
+  expect check.statuses() == ada_leads(100).statuses()
+
+  var prompt = ada_leads(100)
+  revise_to(edit prompt, tally(9_000, 10_000))
+  expect finish_alike(check, prompt, record => ballot(record, 5_500)) > 854
+}
