@@ -34,6 +34,8 @@ pub type Evidence {
   pub readonly figures: Figures,
   // Each revision, by how many records had been drawn, which is the turn that it's first bet on.
   pub readonly revisions: Map<Int, Figures>,
+  // The turn of the latest one.
+  pub readonly revised_at: Size?,
   // One for each record that has been drawn, in draw order.
   pub readonly findings: List<Finding>,
   pub readonly drawn: ProofOnly<List<Int>>,
@@ -82,6 +84,7 @@ pub fn Evidence.new(target: Target, risk: Risk) -> Evidence {
     agreement: opening.on_list.map(bets => Agreement(target, bets.par)),
     figures: figures_of(target.stated),
     revisions: Map(),
+    revised_at: none,
     target,
     findings: [],
     drawn: proof_only([]),
@@ -138,6 +141,7 @@ pub fn Evidence.add(edit self, turn: Int, finding: Finding, drawn: [Int]) {
 pub fn Evidence.revise(edit self, figures: Figures) {
   @figures = figures
   @revisions[@findings.size] = figures
+  @revised_at = @findings.size
 }
 
 // The shape that the records have if the latest figures are right.

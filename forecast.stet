@@ -176,7 +176,8 @@ fn records_needed_if(evidence: Evidence, outlook: Outlook) -> Size {
   var enough = records_to_settle_outright(score, span, rest.mean)
   even = F64(score.slack) / F64(span * score.left)
   if not (0.0 < even < rest.mean) { return enough }
-  plain = Course { purses: score.purses, left: score.left, even, rest }
+  revision = coming_revision(evidence)
+  plain = Course { purses: score.purses, left: score.left, even, rest, revision }
   bets = score.on_list else return plain.records_to_reach(score.goal, enough, is_exact: true)
 
   // Either set of purses may take the score to its goal, while the other holds its ground.
@@ -206,7 +207,18 @@ fn records_needed_if(evidence: Evidence, outlook: Outlook) -> Size {
 
 // A set of purses, and the records that are left for it to bet on. `even` is the mean at which the
 // next bet is fair.
-type Course { purses: [Purse], left: Size, even: F64, rest: Shape }
+type Course { purses: [Purse], left: Size, even: F64, rest: Shape, revision: Revision? = none }
+
+// A revision that the bets will follow after this many more records, and its purses if that were
+// now.
+type Revision { after: Size, purses: List<Purse> }
+
+// Only the latest is allowed for, as there may be one for each finding that's waiting to be scored.
+fn coming_revision(evidence: Evidence) -> Revision? {
+  turn = try evidence.revised_at
+  after = try Size.of(turn - evidence.scored)
+  Revision { after, purses: try evidence.score.purses_revised_to(evidence.reported()) }
+}
 
 // Bisects the money's path, up to where the claim would be settled anyway. Unless it has to be
 // exact, it stops within a thousandth, which halves the time that asking takes in a large count.
@@ -245,9 +257,19 @@ fn Course.money_after(self, count: Int) -> F64 {
   if average_even <= 0.0 { return F64.infinity() }
 
   payout = @rest.peak() / average_even
+  if @revision is some(next) and count > next.after {
+    growth = @grown(next.purses, count - next.after, payout) / total(@purses)
+    return @grown(@purses, next.after, payout) * growth
+  }
+
+  @grown(@purses, count, payout)
+}
+
+// What these purses would hold after `count` records, if each win paid this much.
+fn Course.grown(self, purses: [Purse], count: Int, payout: F64) -> F64 {
   wins = F64(count) * @rest.mean / @rest.peak()
   losses = F64(count) - wins
-  @purses.sum(purse => {
+  purses.sum(purse => {
     (purse.money.ln() + wins * purse.growth(payout).ln() + losses * purse.growth(0.0).ln()).exp()
   })
 }

@@ -179,6 +179,11 @@ pub fn Score.new(target: Target, risk: Risk) -> Score {
 
 pub fn Score.has_crossed(self) -> Bool { @value >= @goal }
 
+// What a revision to this shape would make of the first set of purses, if it would change them.
+pub fn Score.purses_revised_to(self, expected: Shape) -> List<Purse>? {
+  if expected == @deal.expected { none } else { dealt_again(@purses, @deal.revised_to(expected)) }
+}
+
 // Settles the bets on the next record, which has earned these points, and has those on file. If the
 // claim was revised just before that record was drawn, `revised` is the shape of its new figures.
 pub fn Score.add(edit self, points: i128, on_file: i128, revised: Shape? = none) {

@@ -175,3 +175,44 @@ test "a revision doesn't change the bets on records that are already drawn" {
   revise_to(edit prompt, tally(9_000, 10_000))
   expect finish_alike(check, prompt, record => ballot(record, 5_500)) > 854
 }
+
+test "a tally that's corrected upward lowers the forecast" {
+  var check = check_of(tally(505_000, 1_000_000), 1_000_000, 1)
+  inspect(edit check, 50, record => ballot(record, 550_000))
+  expect check.forecast().to_inspect == 58_548
+  revise_to(edit check, tally(550_000, 1_000_000))
+  expect (check.statuses()[0].score - 1.3263).abs() < 0.00005
+  expect 500 <= check.forecast().to_inspect <= 1_000
+}
+
+test "a tally that's corrected downward raises the forecast" {
+  var check = check_of(tally(600_000, 1_000_000), 1_000_000, 1)
+  inspect(edit check, 50, record => ballot(record, 520_000))
+  expect check.forecast().to_inspect == 111
+  revise_to(edit check, tally(520_000, 1_000_000))
+  expect 2_000 <= check.forecast().to_inspect <= 5_600
+}
+
+fn forecast_if_corrected_after(draws: Size) -> Int {
+  var check = check_of(tally(505_000, 1_000_000), 1_000_000, 1)
+  _ = check.draw(draws)
+  revise_to(edit check, tally(550_000, 1_000_000))
+  check.forecast().to_inspect
+}
+
+// A plan with the right tally has a forecast of about 650.
+test "the forecast allows for the old bets on records that are already drawn" {
+  expect 650 <= forecast_if_corrected_after(1) <= 700
+  expect 800 <= forecast_if_corrected_after(300) <= 950
+  expect 1_100 <= forecast_if_corrected_after(5_000) <= 1_500
+}
+
+test "a list that supports its claim still guides the forecast and the advice" {
+  var check = check_of(ada_has(5_100, 10_000), 10_000, 1)
+  inspect(edit check, 50, record => ballot(record, 5_100))
+  before = check.forecast().to_inspect
+  revise_to(edit check, tally(each(4_000, 5_000, 9_000), 10_000))
+  expect (check.forecast().to_inspect - before).abs() <= 5
+  while check.advice() is :keep_going { inspect(edit check, 1, record => ballot(record, 5_100)) }
+  expect check.advice() == :stop_confirmed and 340 <= check.drawn().size <= 360
+}
