@@ -251,3 +251,125 @@ test "bets on a claim that's only just false are fair, for any width and number 
     expect check.statuses()[0].score != before
   }
 }
+
+// Figures to revise to just before a draw. The spread is in quarters too.
+data Correction { reported: Quarters, spread: u8? }
+data Turn { record: Record, correction: Correction? }
+type Turns = List<Turn> where 1 <= it.size <= 40
+
+fn correct(edit check: Check, correction: Correction?, unit: Int = 1) {
+  figures = correction else return
+  quarter = F64(unit) / 4.0
+  check.revise(0, F64(figures.reported) * quarter, figures.spread.map(n => F64(n % 8) * quarter))
+}
+
+test "a finding counts the same before or after a revision, which changes nothing at the time" (
+  statement: Statement,
+  turns: Turns,
+) {
+  records = turns.map(turn => turn.record)
+  var prompt = start(statement, records.size, 0.25, recorded: each(none, scanned(records)))
+  var late = copy prompt
+  for at, turn in turns {
+    before = copy late
+    correct(edit late, turn.correction)
+    expect late.statuses() == before.statuses() and late.discrepancies() == before.discrepancies()
+    expect late.drawn() == before.drawn() and late.awaited() == before.awaited()
+
+    correct(edit prompt, turn.correction)
+    number = prompt.draw(1)[0]
+    expect late.draw(1) == [number]
+    send(edit prompt, number, records[number], 3)
+    for drawn in late.awaited() {
+      if Int(records[drawn].delay) % turns.size <= at { send(edit late, drawn, records[drawn], 3) }
+    }
+
+    if late.awaited().is_empty() {
+      expect late.statuses() == prompt.statuses() and late.discrepancies() == prompt.discrepancies()
+      expect late.forecast() == prompt.forecast() and late.advice() == prompt.advice()
+    }
+  }
+}
+
+test "whatever the revisions, a lost record never helps, and a list leaves a quarter of the score" (
+  statement: Statement,
+  turns: Turns,
+) {
+  records = turns.map(turn => turn.record)
+  var lossy = start(statement, records.size, 1e-300), whole = copy lossy
+  var listed = start(statement, records.size, 1e-300, recorded: scanned(records))
+  for turn in turns {
+    correct(edit lossy, turn.correction)
+    correct(edit whole, turn.correction)
+    correct(edit listed, turn.correction)
+    number = lossy.draw(1)[0]
+    expect whole.draw(1) == [number] and listed.draw(1) == [number]
+    send(edit lossy, number, records[number])
+    send(edit listed, number, records[number])
+    whole.report(number, [records[number].value])
+    expect listed.statuses()[0].score >= lossy.statuses()[0].score / 4.0
+
+    // A claim that's proved is no longer bet on, so its score can fall behind.
+    expect lossy.statuses()[0].score <= whole.statuses()[0].score
+      or whole.statuses()[0].standing is :proved
+  }
+}
+
+// The exact chance of confirming, for someone who picks the best figures before each draw, and
+// again once they've seen the record but before they report it. Each record holds -1 or 2.
+fn chance_with_revisions(check: Check, lows: Int, highs: Int) -> F64 {
+  standing = check.statuses()[0].standing
+  if standing is not :open {
+    return if standing.is_confirmed() { 1.0 } else { 0.0 }
+  }
+
+  var best = 0.0
+  for reported in [0.5, 2.0] {
+    var drawn = copy check, chance = 0.0
+    drawn.revise(0, reported)
+    number = drawn.draw(1)[0]
+    for (value, count) in [(-1, lows), (2, highs)] {
+      if count == 0 { continue }
+      var next = copy drawn
+      next.revise(0, if value == 2 { 2.0 } else { 0.6 })
+      next.report(number, [value])
+      rest = if value == 2 { (lows, highs - 1) } else { (lows - 1, highs) }
+      chance += F64(count) / F64(lows + highs) * chance_with_revisions(next, rest.0, rest.1)
+    }
+
+    best = max(best, chance)
+  }
+
+  best
+}
+
+test "over every draw order, revising to suit the records confirms a tie within the risk" {
+  risk = each(0.2, 0.5)
+  check = start(Statement { average: :above, threshold: 2, reported: 4 }, 8, risk)
+  expect risk / 4.0 <= chance_with_revisions(check, 4, 4) <= risk
+}
+
+test "bets on a claim that's only just false stay fair through any revisions" (
+  corrections: List<Correction?>,
+) {
+  unit = each(1, widest_unit)
+  copies = each(20, (1 << 56) / 9)
+  var counts = [4, 2, 2, 1].map(count => count * copies)
+  var check =
+    start(Statement { average: :above, threshold: 0, reported: 1 }, 9 * copies, 1e-30, unit)
+  for turn, correction in corrections.first_items(20) {
+    before = check.statuses()[0].score
+    correct(edit check, correction, unit)
+    number = check.draw(1)[0]
+    var expected = 0.0
+    for at, count in counts {
+      var next = copy check
+      next.report(number, [(at - 1) * unit])
+      expected += F64(count) / F64(counts.sum()) * next.statuses()[0].score
+    }
+
+    expect (expected / before).is_near(1.0, 1e-12)
+    check.report(number, [(turn % 4 - 1) * unit])
+    counts[turn % 4] -= 1
+  }
+}
