@@ -9,7 +9,7 @@ must not panic
 import ./claims { Figures, Target }
 import ./deck { Deck }
 import ./discrepancy { due, entries_at, is_noted }
-import ./evidence { Evidence, Finding, records_awaited }
+import ./evidence { Evidence, Finding, records_awaited, revised_alike }
 import ./forecast { is_better_counted, records_needed }
 import ./score { Risk }
 
@@ -137,6 +137,14 @@ pub type Check {
   }
   claim every one in @evidence { one.drawn == @deck.drawn }
   claim every one in @evidence { identical(one.score.goal, 1.0 / @risk) }
+  // No call changes the figures that a record is bet on by, once it's drawn and may have been seen.
+  claim every method {
+    every at, one in old @evidence { revised_alike(one, @evidence[at]) }
+  }
+  // Only a revision changes a claim's figures.
+  claim every method except [revise] {
+    every at, one in old @evidence { keeps_figures(one, @evidence[at]) }
+  }
   // No call takes back a draw or replaces a finding, which would give a false claim a second
   // chance.
   claim every method {
@@ -177,6 +185,9 @@ pub fn Check.new(plan: Plan) -> Check fails PlanError {
       and not plan.seed.is_blank()
       and 0.0 < plan.count_cost <= 1.0)
   claim if succeeds { identical(result.plan, plan) and result.drawn().is_empty() }
+  claim if succeeds {
+    every one in result.evidence { one.revisions.is_empty() }
+  }
 
   records = Size.of(plan.records) else fail :record_count
   if records == 0 { fail :record_count }
@@ -337,6 +348,7 @@ fn add_to_each(edit all: List<Evidence>, turn: Int, findings: [Finding], drawn: 
   claim every at, one in old all {
     identical(all[at].target, one.target)
       and identical(all[at].score.goal, one.score.goal)
+      and keeps_figures(one, all[at])
       and all[at].drawn == drawn
       and all[at].findings == one.findings.with_item_at(turn, findings[at])
   }
@@ -347,6 +359,29 @@ fn add_to_each(edit all: List<Evidence>, turn: Int, findings: [Finding], drawn: 
 // Replaces both figures of the claim that's at this place in the plan, from 0. Its score so far is
 // kept. The forecast and the advice go by the new figures at once, and the bets from the next draw.
 pub fn Check.revise(edit self, at: Int, reported: F64, spread: F64? = none) fails RevisionError {
+  claim terminates
+  claim (fails :no_such_claim(_)) == not (0 <= at < @plan.claims.size)
+  claim succeeds
+    == (0 <= at < @plan.claims.size
+      and claims.makes_sense(Claim { ..(old @plan).claims[at], reported, spread }))
+  claim if fails or (old @evidence)[at].figures == (Figures { reported, spread }) {
+    identical(self, old self)
+  } else {
+    has_revised(old self, self, at, Figures { reported, spread })
+  }
+
+  // Nothing that's been drawn, found or concluded changes, and nor does any other claim.
+  claim identical(@deck, old @deck) and @evidence.size == old @evidence.size
+  claim every place, before in old @evidence {
+    @evidence[place].findings == before.findings
+      and (place == at or identical(@evidence[place], before))
+  }
+
+  claim every place, status in (old self).statuses() { identical(@statuses()[place], status) }
+  claim @discrepancies() == (old self).discrepancies() by {
+    discrepancy.figures_are_ignored(@evidence, old @evidence, @drawn())
+  }
+
   one = @evidence.get(at) else fail :no_such_claim(at)
   figures = Figures { reported, spread }
   figures.check_for(one.target.stated) catch flaw { fail :bad_claim(one.target.stated.name, flaw) }
@@ -482,10 +517,12 @@ pub proof fn draws_are_distinct(check: Check) {
   }
 }
 
-// Two checks of one plan that hold the same findings stand the same, however they got there.
+// Two checks of one plan that hold the same findings stand the same, however they got there, if
+// they were revised alike before their last draw.
 pub proof fn order_makes_no_difference(a: Check, b: Check) {
   require identical(a.plan, b.plan)
   require every at, one in a.evidence { one.findings == b.evidence[at].findings }
+  require every at, one in a.evidence { revised_alike(one, b.evidence[at]) }
 
   claim a.drawn() == b.drawn() by { prove a.deck.hashes == b.deck.hashes }
   claim every at, status in a.statuses() { identical(status, b.statuses()[at]) } by {
@@ -493,13 +530,15 @@ pub proof fn order_makes_no_difference(a: Check, b: Check) {
   }
 }
 
-// A claim's status rests on its own findings alone, whatever other claims are checked with it, and
-// whatever their values do to their bounds. If it has a list, it matters whose findings they are.
+// A claim's status rests on its own findings and revisions alone, whatever other claims are checked
+// with it, and whatever their values do to their bounds. If it has a list, it matters whose
+// findings they are.
 pub proof fn claims_stand_alone(a: Check, in_a: Int, b: Check, in_b: Int) {
   require 0 <= in_a < a.plan.claims.size, 0 <= in_b < b.plan.claims.size
   require identical(a.plan.claims[in_a], b.plan.claims[in_b])
   require a.plan.records == b.plan.records, identical(a.plan.risk, b.plan.risk)
   require a.evidence[in_a].findings == b.evidence[in_b].findings
+  require revised_alike(a.evidence[in_a], b.evidence[in_b])
   require a.plan.claims[in_a].recorded is none or a.drawn() == b.drawn()
 
   claim identical(a.statuses()[in_a], b.statuses()[in_b])
@@ -513,6 +552,7 @@ pub proof fn list_settles_nothing(listed: Check, bare: Check, at: Int) {
   require identical(bare.plan.claims[at], Claim { ..listed.plan.claims[at], recorded: none })
   require listed.plan.records == bare.plan.records, identical(listed.plan.risk, bare.plan.risk)
   require listed.evidence[at].findings == bare.evidence[at].findings
+  require revised_alike(listed.evidence[at], bare.evidence[at])
 
   spec stated = listed.plan.claims[at]
 
@@ -561,6 +601,24 @@ spec fn Check.can_accept(self, record: Int, findings: [Finding]) -> Bool {
       or every at, one in @evidence { one.findings[turn] == findings[at] })
 }
 
+// Whether the claim has these figures. Before the first draw they go in the plan, and the claim
+// starts again from that. Otherwise they're bet on from the next draw.
+spec fn has_revised(before: Check, after: Check, at: Int, figures: Figures) -> Bool {
+  if not (0 <= at < before.evidence.size == after.evidence.size) { return false }
+  one = after.evidence[at]
+  stated = Claim { ..before.plan.claims[at], reported: figures.reported, spread: figures.spread }
+  identical(one.figures, figures)
+    and if before.drawn().is_empty() {
+      identical(after.plan, Plan {
+        ..before.plan,
+        claims: before.plan.claims.with_item_at(at, stated),
+      }) and one.revisions.is_empty()
+    } else {
+      identical(after.plan, before.plan)
+        and identical(one.revisions.get(before.drawn().size), some(figures))
+    }
+}
+
 // Whether each claim has been given its finding, at the record's turn, and no other has changed.
 spec fn has_accepted(before: Check, after: Check, record: Int, findings: [Finding]) -> Bool {
   turn = before.deck.turn_of(record) else return false
@@ -572,6 +630,10 @@ spec fn has_accepted(before: Check, after: Check, record: Int, findings: [Findin
       identical(after.evidence[at].target, one.target)
         and after.evidence[at].findings == one.findings.with_item_at(turn, findings[at])
     }
+}
+
+spec fn keeps_figures(before: Evidence, after: Evidence) -> Bool {
+  identical(after.figures, before.figures) and identical(after.revisions, before.revisions)
 }
 
 // Whether every finding that had come back is still there.

@@ -113,3 +113,33 @@ proof fn none_due_after(all: [Evidence], drawn: [Int], start: Int) {
 
   if drawn.size > start { none_due_after(all, drawn[..drawn.size - 1], start) }
 }
+
+// What's due rests on just the claims' names, lists and findings.
+pub proof fn figures_are_ignored(a: [Evidence], b: [Evidence], drawn: [Int]) {
+  require differ_alike(a, b)
+
+  claim due(a, drawn) == due(b, drawn)
+
+  if drawn.last() is some(record) {
+    figures_are_ignored(a, b, drawn[..drawn.size - 1])
+    figures_are_ignored_at(a, b, drawn.size - 1, record)
+  }
+}
+
+proof fn figures_are_ignored_at(a: [Evidence], b: [Evidence], turn: Int, record: Int) {
+  require differ_alike(a, b)
+
+  claim due_at(a, turn, record) == due_at(b, turn, record)
+
+  if a.size > 0 {
+    figures_are_ignored_at(a[..a.size - 1], b[..b.size - 1], turn, record)
+  }
+}
+
+spec fn differ_alike(a: [Evidence], b: [Evidence]) -> Bool {
+  a.size == b.size and every at, one in a {
+    one.target.stated.name == b[at].target.stated.name
+      and one.target.stated.recorded == b[at].target.stated.recorded
+      and one.findings == b[at].findings
+  }
+}

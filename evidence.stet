@@ -70,6 +70,16 @@ pub type Evidence {
   claim @scored == @findings.size or @findings[@scored] is :awaited
   claim @score.history == @findings[..@scored].map(finding => earned(@target, finding))
   claim @score.on_file == @drawn[..@scored].map(record => @target.points_on_file(record))
+  // Each record is bet on by the revisions that were made before it was drawn.
+  claim every turn, revised in @score.revised {
+    identical(revised, revised_shape(@target, @revisions, turn))
+  }
+  claim every turn, _ in @revisions { @revised_at is some(latest) and turn <= latest }
+  claim if @revised_at is some(turn) {
+    turn <= @findings.size and identical(@revisions.get(turn), some(@figures))
+  } else {
+    identical(@figures, figures_of(@target.stated))
+  }
   // The odds on the next record are set by just the ones before it.
   claim identical(@score.target, @target)
   claim @score.left == @target.records - @scored
@@ -77,7 +87,8 @@ pub type Evidence {
 
 pub fn Evidence.new(target: Target, risk: Risk) -> Evidence {
   claim identical(result.target, target) and result.findings.is_empty()
-  claim identical(result.score.goal, 1.0 / risk)
+  claim identical(result.score.goal, 1.0 / risk) and result.revisions.is_empty()
+  claim identical(result.figures, figures_of(target.stated))
 
   opening = Score(target, risk)
   Evidence {
@@ -105,6 +116,7 @@ pub fn Evidence.await_next(edit self, record: Int) {
 
   claim @findings == old @findings + [:awaited] and identical(@target, old @target)
   claim @drawn == old @drawn + [record] and identical(@score, old @score)
+  claim identical(@revisions, old @revisions) and identical(@figures, old @figures)
 
   if @findings.size % block_size == 0 { @awaited_in_block.push(0) }
   @awaited_in_block[@findings.size / block_size] += 1
@@ -118,6 +130,7 @@ pub fn Evidence.add(edit self, turn: Int, finding: Finding, drawn: [Int]) {
 
   claim @findings == (old @findings).with_item_at(turn, finding) and @drawn == old @drawn
   claim identical(@target, old @target) and identical(@score.goal, old @score.goal)
+  claim identical(@revisions, old @revisions) and identical(@figures, old @figures)
 
   @findings[turn] = finding
   @awaited_in_block[turn / block_size] -= 1
@@ -139,6 +152,15 @@ pub fn Evidence.add(edit self, turn: Int, finding: Finding, drawn: [Int]) {
 // The bets change from the next draw. A record that's already drawn may have been seen, even if its
 // finding isn't back, and a bet that was chosen to suit it wouldn't be fair.
 pub fn Evidence.revise(edit self, figures: Figures) {
+  claim identical(self, Evidence {
+    ..old self,
+    figures,
+    revisions: @revisions,
+    revised_at: @revised_at,
+  })
+
+  claim revised_alike(self, old self) and identical(@revisions.get(@findings.size), some(figures))
+
   @figures = figures
   @revisions[@findings.size] = figures
   @revised_at = @findings.size
@@ -345,19 +367,28 @@ proof fn filling_adds_up(target: Target, findings: [Finding], uninspected: Int, 
   }
 }
 
+// Whether the same revisions were made before each of the first one's draws. That's so of any two
+// that were never revised.
+pub spec fn revised_alike(a: Evidence, b: Evidence) -> Bool {
+  every turn in 0..a.findings.size { identical(a.revisions.get(turn), b.revisions.get(turn)) }
+}
+
 // It makes no difference in what order the findings came back, or how they were batched.
 pub proof fn findings_decide(a: Evidence, b: Evidence) {
   require identical(a.target, b.target), identical(a.score.goal, b.score.goal)
   require a.findings == b.findings, a.target.stated.recorded is none or a.drawn == b.drawn
+  require revised_alike(a, b)
 
   claim identical(a.score.value, b.score.value) and a.standing() == b.standing()
+
+  prove identical(a.score.revised, b.score.revised)
 }
 
 // A list changes nothing but the score, and that only if it's bet on.
 pub proof fn list_only_scores(listed: Evidence, bare: Evidence) {
   require identical(bare.target.stated, Claim { ..listed.target.stated, recorded: none })
   require listed.target.records == bare.target.records, listed.findings == bare.findings
-  require identical(listed.score.goal, bare.score.goal)
+  require identical(listed.score.goal, bare.score.goal), revised_alike(listed, bare)
 
   claim listed.standing() == bare.standing()
     or (listed.standing() is :open | :confirmed_by_score

@@ -64,6 +64,8 @@ pub type Score {
   // The points of each record that has been scored, in order, and those that were on file for it.
   pub readonly history: ProofOnly<List<i128>>,
   pub readonly on_file: ProofOnly<List<i128>>,
+  // What the claim was revised to just before each of those was drawn, if anything.
+  pub readonly revised: ProofOnly<List<Shape?>>,
   pub readonly target: ProofOnly<Target>,
 }
   claim @left * (1 << 64) - 2 * most_points <= @slack < most_points
@@ -79,12 +81,13 @@ pub type Score {
         - @on_file.sum(filed => max(bets.par - filed, 0))
   }
   // The score is what the bets below make of the history, and depends on nothing else.
-  claim @on_file.size == @history.size
-  claim identical(@bettor(), after_bets(at_start(@target), @goal, @history, @on_file))
+  claim @on_file.size == @history.size and @revised.size == @history.size
+  claim identical(@bettor(), after_bets(at_start(@target), @goal, @history, @on_file, @revised))
 
 // A plain model of a Score, whose whole numbers can't overflow.
 pub spec data Bettor {
   purses: List<Purse>,
+  deal: Deal,
   on_list: ListBettor?,
   value: F64,
   left: Int,
@@ -99,12 +102,20 @@ spec fn as_model(on_list: ListBets?) -> ListBettor? {
 }
 
 pub spec fn Score.bettor(self) -> Bettor {
-  Bettor { purses: @purses, on_list: as_model(@on_list), value: @value, left: @left, slack: @slack }
+  Bettor {
+    purses: @purses,
+    deal: @deal,
+    on_list: as_model(@on_list),
+    value: @value,
+    left: @left,
+    slack: @slack,
+  }
 }
 
 pub spec fn at_start(target: Target) -> Bettor {
   Bettor {
     purses: opening_purses(target),
+    deal: opening_deal(target),
     on_list: as_model(opening_list_bets(target)),
     value: 1.0,
     left: target.records,
@@ -112,11 +123,35 @@ pub spec fn at_start(target: Target) -> Bettor {
   }
 }
 
-pub spec fn after_bets(start: Bettor, goal: F64, history: [i128], on_file: [i128]) -> Bettor {
-  if not (0 < history.size == on_file.size) { return start }
+pub spec fn after_bets(
+  start: Bettor,
+  goal: F64,
+  history: [i128],
+  on_file: [i128],
+  revised: [Shape?],
+) -> Bettor {
+  if not (0 < history.size == on_file.size and revised.size == history.size) { return start }
   last = history.size - 1
-  before = after_bets(start, goal, history[..last], on_file[..last])
+  earlier = after_bets(start, goal, history[..last], on_file[..last], revised[..last])
+  before = after_revision(earlier, revised[last])
   after_list_bet(before, after_bet(before, goal, history[last]), goal, history[last], on_file[last])
+}
+
+// A revision only moves money among the first set of purses, and sets their stakes.
+pub spec fn after_revision(before: Bettor, revised: Shape?) -> Bettor {
+  expected = revised else return before
+  if expected == before.deal.expected { return before }
+  deal = before.deal.revised_to(expected)
+  fresh = purses_for(expected, deal.even, deal.records)
+  Bettor { ..before, deal, purses: mixed(before.purses, fresh, 0.75 / deal.revisions) }
+}
+
+spec fn mixed(held: [Purse], fresh: [Purse], share: F64) -> List<Purse> {
+  range_list(0, max(held.size, fresh.size)).map(at => Purse {
+    stake: (fresh.get(at) else no_purse).stake,
+    money: (1.0 - share) * (held.get(at) else no_purse).money
+      + share * worth(held) * (fresh.get(at) else no_purse).money,
+  })
 }
 
 // If the claim is false, the records that are left average at most slack / left points. So a stake
@@ -173,6 +208,7 @@ pub fn Score.new(target: Target, risk: Risk) -> Score {
     slack: target.needed - 1,
     history: proof_only([]),
     on_file: proof_only([]),
+    revised: proof_only([]),
     target: proof_only(target),
   }
 }
@@ -191,16 +227,17 @@ pub fn Score.add(edit self, points: i128, on_file: i128, revised: Shape? = none)
 
   claim @history == old @history + [points] and identical(@goal, old @goal)
   claim @on_file == old @on_file + [on_file] and identical(@target, old @target)
+  claim identical(@revised, old @revised + [revised])
   claim @left == old @left - 1 and @slack == old @slack - points
   claim if (old self).has_crossed() { @has_crossed() }
 
+  is_betting = not @has_crossed()
   if revised is some(expected) and expected != @deal.expected {
     @deal = @deal.revised_to(expected)
     @purses = dealt_again(@purses, @deal)
   }
 
   // With no slack there are no fair odds, but the next point that's earned proves the claim.
-  is_betting = not @has_crossed()
   if is_betting and @slack > 0 {
     pay(edit @purses, F64(points) * F64(@left) / F64(@slack))
     @value = total(@purses)
@@ -223,6 +260,7 @@ pub fn Score.add(edit self, points: i128, on_file: i128, revised: Shape? = none)
   @slack -= points
   @history = proof_only(@history + [points])
   @on_file = proof_only(@on_file + [on_file])
+  @revised = proof_only(@revised + [revised])
 }
 
 fn pay(edit purses: List<Purse>, payout: F64) {
@@ -267,6 +305,14 @@ fn Deal.revised_to(self, expected: Shape) -> Deal {
 // the start. The ladder's stakes never change. The purse after them follows the report, and stakes
 // nothing while that gives no reason to bet.
 fn dealt_again(purses: [Purse], deal: Deal) -> List<Purse> {
+  claim identical(
+    result,
+    mixed(purses, purses_for(deal.expected, deal.even, deal.records), 0.75 / deal.revisions),
+  )
+
+  // Whatever the figures, she still never stakes more than she has.
+  claim every purse in result { 0.0 <= purse.stake < 1.0 }
+
   fresh = purses_for(deal.expected, deal.even, deal.records)
   share = first_redeal / deal.revisions
   pot = share * total(purses)
@@ -362,20 +408,39 @@ pub proof fn unused_list_is_ignored(listed: Score, bare: Score) {
   require identical(bare.target.stated, Claim { ..listed.target.stated, recorded: none })
   require listed.target.records == bare.target.records, identical(listed.goal, bare.goal)
   require listed.on_list is none, listed.history == bare.history
+  require identical(listed.revised, bare.revised)
 
   claim identical(listed.value, bare.value)
 
-  on_file_is_ignored(at_start(bare.target), bare.goal, bare.history, listed.on_file, bare.on_file)
+  on_file_is_ignored(
+    at_start(bare.target),
+    bare.goal,
+    bare.history,
+    listed.on_file,
+    bare.on_file,
+    bare.revised,
+  )
 }
 
-proof fn on_file_is_ignored(start: Bettor, goal: F64, history: [i128], a: [i128], b: [i128]) {
+proof fn on_file_is_ignored(
+  start: Bettor,
+  goal: F64,
+  history: [i128],
+  a: [i128],
+  b: [i128],
+  revised: [Shape?],
+) {
   require start.on_list is none, a.size == history.size, b.size == history.size
+  require revised.size == history.size
 
-  claim identical(after_bets(start, goal, history, a), after_bets(start, goal, history, b))
-  claim after_bets(start, goal, history, a).on_list is none
+  claim identical(
+    after_bets(start, goal, history, a, revised),
+    after_bets(start, goal, history, b, revised),
+  )
+  claim after_bets(start, goal, history, a, revised).on_list is none
 
   last = history.size - 1
   if last >= 0 {
-    on_file_is_ignored(start, goal, history[..last], a[..last], b[..last])
+    on_file_is_ignored(start, goal, history[..last], a[..last], b[..last], revised[..last])
   }
 }
