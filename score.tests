@@ -195,3 +195,20 @@ test "over every draw order, a list that hides a tie gets it confirmed within th
   risk = each(0.1, 0.5)
   expect 0.0 < chance_of_crossing(overstated(records, 0, 1, risk), records) <= risk
 }
+
+// The risk limit needs this of a revision, whatever has been won or lost, and whatever the figures.
+test "dealing again makes no money, and leaves no purse in debt" (
+  records: Size,
+  steps: List<(Share, Share, Bool)>,
+) {
+  if records == 0 { return }
+  var score = Score(majority(records, 0.6), 0.05)
+  for (mean, width, is_won) in steps.first_items(50) {
+    pay(edit score.purses, if is_won { 2.0 } else { 0.0 })
+    before = total(score.purses)
+    score.deal = score.deal.revised_to(Shape { mean: F64(mean) / 100.0, width: F64(width) / 100.0 })
+    score.purses = dealt_again(score.purses, score.deal)
+    expect (total(score.purses) / before).is_near(1.0, 1e-12)
+    expect score.purses.all(purse => purse.money >= 0.0 and 0.0 <= purse.stake < 1.0)
+  }
+}
