@@ -54,6 +54,18 @@ A claim says that the average of a whole-number value is `:above`, `:at_least`, 
 
 `Claim.outnumbers("Ada beats Bo", 9_800, 7_600, 20_000)` makes a claim from a reported tally and its total. Report 1 for a record that's for Ada, -1 for Bo, and 0 for both or neither. To check a winner, make one such claim for each rival.
 
+## Correcting a figure
+If a corrected tally comes in during a check, give its figures to `revise`, with the claim's place in the plan:
+
+```stet
+corrected = Claim.outnumbers("Ada beats Bo", 550_000, 450_000, 1_000_000)
+check.revise(0, corrected.reported, corrected.spread)
+```
+
+The score so far is kept, and the forecast and the advice go by the new figures at once. **The bets do so from the next draw.** Records that are already drawn keep their bets, even if their findings aren't back, since someone may have seen them. So if you expect a correction, don't draw far ahead.
+
+You can revise at any time, as often as you like. Before the first draw, it's the same as having had those figures in the plan. A settled claim stays settled, and a list guides as it did before.
+
 ## Values that are on file
 A scanner keeps its reading of each ballot, and a ledger has each invoice's amount. Give those to a claim as `recorded`: one whole number for each record, in the records' order, each from `low` to `high`. Findings that agree with the list then build the score, so the work depends on the margin and the mismatches, and hardly on how much the values vary. A lead of 51% to 49% takes about 350 ballots in place of 16,000.
 
@@ -104,6 +116,8 @@ A list is never trusted: a record that hasn't been inspected never counts as its
 
 The package adds up the list itself, and `reported` and `spread` need not agree with it. If the claim is false of the list, it's checked as if it had none, though it still has discrepancies. Otherwise the forecast and the advice start by expecting the list to be right, and follow the findings as those contradict it. A badly wrong list leaves at least a quarter of the score that there would be with none, so sampling can still confirm a true claim.
 
+A list with a sliver of a margin is believed at first, even if `reported` is a landslide. Its forecast can then be far too high, and its advice a full count, though a few records might confirm the claim.
+
 ## Calls
 | Call | What it does |
 |-|-|
@@ -112,6 +126,7 @@ The package adds up the list itself, and `reported` and `spread` need not agree 
 | `report(record, values)` | Takes a drawn record's value for each claim, or fails with a `FindingError`. Findings may come in any order. One may be repeated, but not changed. A value that's out of bounds is refused, as it may be a slip. |
 | `report_verified(record, values)` | The same, for a finding that you've looked at again. It accepts any whole numbers, and one that's outside its claim's bounds makes that claim `:bounds_broken`. |
 | `report_missing(record)` | Counts a record that can't be found as each claim's worst value. |
+| `revise(at, reported, spread)` | Replaces both figures of the claim at place `at` in the plan, from 0, so leaving out `spread` means that there's none. It fails with a `RevisionError`, which is `:no_such_claim(at)`, or else `:bad_claim(name, flaw)` if a plan would be refused for those figures. |
 | `advice()` | `:stop_confirmed`, `:stop_unconfirmed`, `:keep_going` or `:count_everything`. |
 | `forecast()` | How many records are likely to be left `to_inspect`, and how many of those `to_draw`. |
 | `statuses()` | Each claim's `name`, `score` and `standing`. |
@@ -126,12 +141,13 @@ The forecast doesn't read the values of findings that are waiting for an earlier
 
 A full count is advised when sampling looks like more work. The plan's `count_cost` says how the work for a record in a full count compares with that for a drawn one, and is 0.5 by default.
 
-The package reads no files, clock or randomness. To pick a check up later, or to let an observer repeat it, keep the plan, the number drawn and the findings. Start the same plan, draw that many, and report the findings again, using `report_verified` for any that are out of bounds.
+The package reads no files, clock or randomness. To pick a check up later, or to let an observer repeat it, keep the plan, the number drawn and the findings. Start the same plan, draw that many, and report the findings again, using `report_verified` for any that are out of bounds. Keep each revision too, with how many records had been drawn, and make it again at that point in the draws.
 
 ## What the risk limit needs from you
 - `records` counts every record that should exist, lost ones too, and `low` and `high` hold for all of them. The check knows of broken bounds only through `report_verified`, and can't see them in records that it doesn't draw, or whose findings you stop waiting for.
 - If a value is refused as out of bounds, look again, and give it to `report_verified` if it's real. **Never enter such a record as missing, or as the nearest bound.** That hides it from the check, which can then confirm a false claim.
-- The plan is fixed before the first draw, and its seed is chosen at random after the records are numbered and any lists are fixed. Starting again with a new seed is a second chance for a false claim.
+- **A revision is chosen without knowing which records will be drawn next.** It may use anything about those that are already drawn. But the seed gives away the rest, and someone who also knew what they hold could pick figures that get a false claim confirmed. So don't take a correction from anyone who could have worked out the draws, even before the first one.
+- The rest of the plan is fixed before the first draw, and its seed is chosen at random after the records are numbered and any lists are fixed. Starting again with a new seed is a second chance for a false claim.
 - The limit is for each claim. If any is false, the chance of `:stop_confirmed` is within it too. To limit the chance that *any* false claim is confirmed, divide the risk by the number of claims.
 
 ## How it works
@@ -139,19 +155,27 @@ Draws are a Fisher-Yates shuffle of the record numbers. Draw `t`, from 0, swaps 
 
 Each claim's score is the money of a bettor who starts with 1, and bets on each record at odds that would be fair if the claim were only just false. If it is false, the chance that she ever reaches 1 / risk is at most the risk, however often you look. score.stet has the details.
 
+Her money is split among purses with different stakes, and one of those suits the reported figures. A revision gives that purse a new stake, and deals some of the money out afresh: three quarters the first time, and less each time after.
+
 If the claim is true of its list, three quarters of her money is bet on each record's value plus a handicap. That brings what's on file for every record up to one level, so an agreeing finding wins whatever its value is. The handicaps are known in advance, and the odds allow for them. handicap.stet has the details.
 
-Apart from any lists, memory grows with the draws, and not with the records. A full count of two million takes about a second and 130 MB.
+Apart from any lists, memory grows with the draws, and not with the records. A full count of two million takes about a second and 130 MB. Asking for the advice and the forecast after each of a million findings can take about a minute if the lead is one vote.
 
 ## What's proved
-These hold for every plan, finding and order of calls. `stet prove` checks them.
+These hold for every plan, finding, revision and order of calls. `stet prove` checks them.
 
 **Calls**
 - No call panics or loops forever. That leaves out running out of memory, as a draw of billions of records would. `draw` takes a `Size`, so keeping its count from being negative is up to your own code.
-- A plan is accepted exactly when it keeps the limits in NOTES.md, and a check then keeps to all of it.
+- A plan is accepted exactly when it keeps the limits in NOTES.md, and a check then keeps to all of it, but for the figures that you revise.
 - A finding is accepted exactly when its record was drawn, it has a value for each claim, and it's the record's first or a repeat. `report` also needs each value to be in bounds, and then it records the same finding as `report_verified` would. An accepted finding is never replaced, and a refused one changes nothing.
 - `awaited()` is just the drawn records that have no finding, in draw order. Each status has its own claim's name, score and standing.
 - `discrepancies()` is exactly the findings that differ from their claims' lists, missing records included, in draw order and then the plan's. So the order that they came back in makes no difference.
+
+**Revisions**
+- A revision is accepted exactly when the plan has that claim, and would take those figures for it. It's refused as no such claim exactly when there's none. A refused one changes nothing, and nor does one to the figures that the claim has.
+- At the moment of a revision, no status, draw, finding or discrepancy changes, and nothing about any other claim does.
+- Before the first draw, a revision puts its figures in the plan, and the statuses from then on are that plan's.
+- After that, each record is bet on by the revisions that were made before it was drawn, and no call changes which those are.
 
 **Draws**
 - No record is drawn twice, and each is one of the plan's records.
@@ -160,13 +184,13 @@ These hold for every plan, finding and order of calls. `stet prove` checks them.
 
 **Scores**
 - Findings are given to the score in draw order, each once, up to the first that's still awaited. A missing record is given as the worst value, and so is a value beyond either bound.
-- Two checks of one plan that have drawn as many records, and hold the same findings, have the same statuses, whatever order the findings came in.
-- A claim's score and standing depend only on that claim, its own findings, the number of records and the risk, and with a list, on which records were drawn. So one claim's broken bounds don't change another's.
-- The bettor starts with 1, to within 10^-12, and never stakes more than she has, whatever was reported. If she bets on a list too, the same goes for that second pot, and the score is three quarters of it and a quarter of the first.
+- Two checks of one plan that have drawn as many records, were revised alike before their last draw, and hold the same findings, have the same statuses, whatever order the findings came in.
+- A claim's score and standing depend only on that claim, its own findings and revisions, the number of records and the risk, and with a list, on which records were drawn. So one claim's broken bounds or revisions don't change another's.
+- The bettor starts with 1, to within 10^-12, and never stakes more than she has, whatever was reported. If she bets on a list too, the same goes for that second pot, and the score is three quarters of it and a quarter of the first. After a revision, each purse still stakes less than all of its money. That it leaves her as much as she had is only tested.
 - Until the score reaches 1 / risk, each unit that's staked on a record pays `points * left / slack`, in floating point. There `points` is how far its value is from the worst, `left` is how many records haven't been scored, and `slack` is the most points that they can hold if the claim is false. With no slack there's no bet.
 - A bet on a list pays in the same way, with the record's handicap added to `points`, and those of all the unscored records to `slack`.
 - If the claim is false and its bounds hold, those records really do hold no more than the slack, whatever the missing ones held. That goes for both kinds of bet, whatever the list holds. The proof stops there, short of the risk limit itself.
-- A claim that's false of its list has the score and standing that it would have with none.
+- A claim that's false of its list has the score and standing that it would have with none, given the same revisions.
 
 **Verdicts**
 - A claim is `:bounds_broken` exactly when a value outside its bounds has been accepted for it. So from then on it's never confirmed, whatever was found before or is found after.
@@ -178,7 +202,9 @@ These hold for every plan, finding and order of calls. `stet prove` checks them.
 - The forecast is 0 exactly when no claim is open. It never asks for more draws than there are records left, or counts on more findings than are awaited.
 
 ## What's only tested
-- **The risk limit itself.** It follows from the proved bets by Ville's inequality, if the draws are random and rounding is negligible, and that step isn't proved. Tests check that no bet on a false claim is expected to gain, with values up to nearly the whole range of an Int and up to 2^56 records. They also work out the exact risk over every draw order of small sets of records, and count false confirmations in 6,000 longer runs. For claims with lists, they check the bets and the exact risk on up to 30 records, and count false confirmations in 4,000 more runs.
+- **The risk limit itself.** It follows from the proved bets by Ville's inequality, if the draws are random and rounding is negligible, and that step isn't proved. Tests check that no bet on a false claim is expected to gain, with values up to nearly the whole range of an Int and up to 2^56 records. They also work out the exact risk over every draw order of small sets of records, and count false confirmations in 6,000 longer runs. For claims with lists, they check the bets and the exact risk on up to 30 records, and count false confirmations in 4,000 more runs. For someone who revises to suit each record before reporting it, they check the exact risk on 8 records, and count false confirmations in 2,000 runs.
+- That a revision makes no money, to within rounding, and leaves no purse in debt.
+- That the forecast and the advice follow a revision, and that it saves work. If 55% was typed as 50.5% and is corrected after 50 findings, that's about 760 ballots in all on average, in place of 1,290.
 - That real seeds give every order about equally often.
 - That losing a record whose value is in bounds never helps a claim to be confirmed by its score.
 - That the bets are bold enough to confirm a true claim soon, with a list that's right, slightly wrong or badly wrong, or with none. No list leaves less than a quarter of the score.
@@ -186,7 +212,7 @@ These hold for every plan, finding and order of calls. `stet prove` checks them.
 - That a full count is advised when it should be, and that neither that nor the forecast depends on the order of findings.
 - That a claim with broken bounds adds nothing to the forecast for the others.
 - The size of the forecast. For the tests' votes, fault rates and weights, it's within a quarter of the average work if the report and its spread are right. One check can easily take half or double that. With a right list, it's within a quarter of each tested check's work, but can be too high if a few large values carry the margin.
-- That you can ask for the advice, the forecast and the statuses after each of a million findings, in seconds all told. The same goes for `awaited()` and `discrepancies()`, while their lists are short. With a list, two million findings and all those questions take about 15 seconds.
+- That you can ask for the advice, the forecast and the statuses after each of a million findings, in seconds all told, unless the lead is tiny. The same goes for `awaited()` and `discrepancies()`, while their lists are short. With a list, two million findings and all those questions take about 15 seconds.
 - Which error a refusal gives and what its text says, and the average and spread that `Claim.outnumbers` works out.
 
 No rule is left to a check at run time, apart from refusing a bad plan or finding.
