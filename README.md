@@ -162,20 +162,20 @@ If the claim is true of its list, three quarters of her money is bet on each rec
 Apart from any lists, memory grows with the draws, and not with the records. A full count of two million takes about a second and 130 MB. Asking for the advice and the forecast after each of a million findings can take about a minute if the lead is one vote.
 
 ## What's proved
-These hold for every plan, finding, revision and order of calls. `stet prove` checks them.
+These hold for every plan, finding, revision and order of calls. `stet prove` checks them. The risk limit itself and the size of the forecast aren't among them: those are [only tested](#whats-only-tested).
 
 **Calls**
 - No call panics or loops forever. That leaves out running out of memory, as a draw of billions of records would. `draw` takes a `Size`, so keeping its count from being negative is up to your own code.
-- A plan is accepted exactly when it keeps the limits in NOTES.md, and a check then keeps to all of it, but for the figures that you revise.
+- A plan is accepted exactly when it keeps the limits in NOTES.md, and a check never changes it, apart from the figures that you revise.
 - A finding is accepted exactly when its record was drawn, it has a value for each claim, and it's the record's first or a repeat. `report` also needs each value to be in bounds, and then it records the same finding as `report_verified` would. An accepted finding is never replaced, and a refused one changes nothing.
 - `awaited()` is just the drawn records that have no finding, in draw order. Each status has its own claim's name, score and standing.
 - `discrepancies()` is exactly the findings that differ from their claims' lists, missing records included, in draw order and then the plan's. So the order that they came back in makes no difference.
 
 **Revisions**
-- A revision is accepted exactly when the plan has that claim, and would take those figures for it. It's refused as no such claim exactly when there's none. A refused one changes nothing, and nor does one to the figures that the claim has.
+- A revision is accepted exactly when the plan has that claim, and would take those figures for it. It's refused as no such claim exactly when there's none. A refused one changes nothing, and nor does giving a claim the figures that it already has.
 - At the moment of a revision, no status, draw, finding or discrepancy changes, and nothing about any other claim does.
 - Before the first draw, a revision puts its figures in the plan, and the statuses from then on are that plan's.
-- After that, each record is bet on by the revisions that were made before it was drawn, and no call changes which those are.
+- A revision never changes the bet on a record that's already drawn. That a revision in mid-check makes the later bets follow its figures is only tested.
 
 **Draws**
 - No record is drawn twice, and each is one of the plan's records.
@@ -184,9 +184,10 @@ These hold for every plan, finding, revision and order of calls. `stet prove` ch
 
 **Scores**
 - Findings are given to the score in draw order, each once, up to the first that's still awaited. A missing record is given as the worst value, and so is a value beyond either bound.
-- Two checks of one plan that have drawn as many records, were revised alike before their last draw, and hold the same findings, have the same statuses, whatever order the findings came in.
+- The order that findings come back in makes no difference to any status. Two checks of one plan have the same statuses if they have the same draws and findings, and the same revisions at the same points in the draws.
 - A claim's score and standing depend only on that claim, its own findings and revisions, the number of records and the risk, and with a list, on which records were drawn. So one claim's broken bounds or revisions don't change another's.
-- The bettor starts with 1, to within 10^-12, and never stakes more than she has, whatever was reported. If she bets on a list too, the same goes for that second pot, and the score is three quarters of it and a quarter of the first. After a revision, each purse still stakes less than all of its money. That it leaves her as much as she had is only tested.
+- The bettor starts with 1, to within 10^-12, and never stakes more than she has, whatever was reported. If she bets on a list too, that's from a second pot of 1, with the same rule. The score is then three quarters of that pot, plus a quarter of the first.
+- After a revision, each purse still stakes less than all of its money. The risk limit also needs a revision to add nothing to her money, and that's only tested.
 - Until the score reaches 1 / risk, each unit that's staked on a record pays `points * left / slack`, in floating point. There `points` is how far its value is from the worst, `left` is how many records haven't been scored, and `slack` is the most points that they can hold if the claim is false. With no slack there's no bet.
 - A bet on a list pays in the same way, with the record's handicap added to `points`, and those of all the unscored records to `slack`.
 - If the claim is false and its bounds hold, those records really do hold no more than the slack, whatever the missing ones held. That goes for both kinds of bet, whatever the list holds. The proof stops there, short of the risk limit itself.
@@ -198,13 +199,13 @@ These hold for every plan, finding, revision and order of calls. `stet prove` ch
 - It has `:too_many_missing` exactly when only a missing record could save it.
 - Otherwise it's `:confirmed_by_score` if its score is at least 1 / risk, and `:open` if not. A list can only change which of those two it is.
 - The advice is `:stop_confirmed` exactly when every claim is proved or confirmed by its score. It's to go on or to count exactly when a claim is open, and then a record is left to inspect.
-- A full count of the records that haven't been inspected is never advised if it's more work than the forecast.
+- A full count of the records that haven't been inspected is never advised if it's more work than the forecast. The forecast can be too high, so sampling may still be the less work.
 - The forecast is 0 exactly when no claim is open. It never asks for more draws than there are records left, or counts on more findings than are awaited.
 
 ## What's only tested
 - **The risk limit itself.** It follows from the proved bets by Ville's inequality, if the draws are random and rounding is negligible, and that step isn't proved. Tests check that no bet on a false claim is expected to gain, with values up to nearly the whole range of an Int and up to 2^56 records. They also work out the exact risk over every draw order of small sets of records, and count false confirmations in 6,000 longer runs. For claims with lists, they check the bets and the exact risk on up to 30 records, and count false confirmations in 4,000 more runs. For someone who revises to suit each record before reporting it, they check the exact risk on 8 records, and count false confirmations in 2,000 runs.
 - That a revision makes no money, to within rounding, and leaves no purse in debt.
-- That the forecast and the advice follow a revision, and that it saves work. If 55% was typed as 50.5% and is corrected after 50 findings, that's about 760 ballots in all on average, in place of 1,290.
+- That the bets, the forecast and the advice follow a revision, and that it saves work. If 55% was typed as 50.5% and is corrected after 50 findings, that's about 760 ballots in all on average, in place of 1,290.
 - That real seeds give every order about equally often.
 - That losing a record whose value is in bounds never helps a claim to be confirmed by its score.
 - That the bets are bold enough to confirm a true claim soon, with a list that's right, slightly wrong or badly wrong, or with none. No list leaves less than a quarter of the score.
@@ -215,4 +216,4 @@ These hold for every plan, finding, revision and order of calls. `stet prove` ch
 - That you can ask for the advice, the forecast and the statuses after each of a million findings, in seconds all told, unless the lead is tiny. The same goes for `awaited()` and `discrepancies()`, while their lists are short. With a list, two million findings and all those questions take about 15 seconds.
 - Which error a refusal gives and what its text says, and the average and spread that `Claim.outnumbers` works out.
 
-No rule is left to a check at run time, apart from refusing a bad plan or finding.
+No rule is left to a check at run time, apart from refusing a bad plan, finding or revision.
