@@ -34,7 +34,7 @@ Below, the risk is 0.05 and `count_cost` is 0.5. The lowest-numbered ballots are
 ### Known gaps, for the owner to decide
 README.md or NOTES.md names each of these, so I don't count them as bugs. Each could hurt a user.
 - **Someone who has the seed and knows the ballots can get a tie confirmed by revising.** Revising before each draw did so in 100 of 100 checks. Even one revision before the first draw, the best of 11 tallies, did so in 105 of 1,000, which is twice the risk. Unrevised, it was 33. Should a revision need a fresh seed?
-- **A lost record that turns up outside the bounds can't be reported, and the claim stays confirmed.** In the ticket's case 5, report the first ballot as missing, and go on until it's confirmed. `report_verified` then refuses that ballot's -5,000, and the advice is still `:stop_confirmed`. A bad record that wasn't drawn is refused too. Should either break the bounds?
+- **A lost record that turns up outside the bounds can't be reported, and the claim stays confirmed.** For a right tally of 5,500 to 4,500 and the seed "1", report the first ballot as missing, and go on until it's confirmed. `report_verified` then refuses that ballot's -5,000, and the advice is still `:stop_confirmed`. A bad record that wasn't drawn is refused too. Should either break the bounds?
 - **A revision saves nothing if the forecast's `to_draw` has already been drawn,** as the demo does. For 50.5% corrected to 55% in a million, ten checks averaged 1,288 ballots, against 766 if only 50 had been drawn. The ticket has the bets change "from then on", but that would break the risk limit.
 - **Without a `spread`, it isn't only the early forecasts that are far too high.** For 20,000 packets of 495 + r % 21, bounds of 0 to 600, at most 510, a reported 505 and the seed "1", the forecast after 100 findings is 421, and 13 are left.
 - **A list with a sliver of a margin calls for a full count at once.** A right tally of 70,000 to 30,000, listed as 50,001 to 49,999, starts at `:count_everything`, and is confirmed after 30 ballots. So does a claim of at least 500 with every packet on file as 500. The ticket keeps this.
