@@ -1,8 +1,7 @@
 # Notes
 
 ## Open questions about the spec
-- **May a revision change the bets on records that are already drawn?** The ticket has the bets go by the new figures "from then on". But a drawn record may have been seen, and someone who revised to suit it could get any false claim confirmed, against rule 2. So the bets change from the next draw, and the forecast and the advice change at once.
-- **Should a revision come with a fresh seed?** Anyone who has the seed can work out the next draws. If they also know what those records hold, they can choose figures to suit them, and the package can't tell. Only a new seed would stop that, and rule 8 rules it out. For now rule 2 relies on the user here, and README.md says so.
+None.
 
 ## Rules that must always hold
 1. No record is drawn twice, and every record that's left is as likely as any other to be next.
@@ -45,6 +44,7 @@
 - Each claim in a plan needs a `low` that's less than its `high`, a `reported` average from `low` to `high`, and a `per` of at least 1. A `spread` is finite and not negative.
 - A `recorded` list needs one value for each record, each from `low` to `high`, so an empty list is refused. A plan is only refused as `:recorded` if none of its claims has another flaw.
 - A revision is refused if there's no such claim, and otherwise as a plan would be for those figures, with `:reported` before `:spread`.
+- A revision takes no fresh seed, so the package can't tell whether it was chosen to suit the coming draws. README.md has to warn of that.
 - Revising before the first draw is the same as having had those figures in the plan. Giving a claim the figures that it has changes nothing.
 - Of several revisions between two draws, only the last is bet on. So one that's undone before the next draw costs nothing.
 - Revising very often doesn't stop a true claim from being confirmed by sampling, even if the figures are wrong.
