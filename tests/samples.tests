@@ -58,10 +58,35 @@ pub fn fill(spread: F64?) -> Claim {
   }
 }
 
+// The claim that packets hold at least 500 g, where one could hold as much as 10 kg.
+pub fn loose_fill(spread: F64?) -> Claim { Claim { ..fill(spread), high: 10_000 } }
+
 pub fn grams(record: Int) -> Int { 495 + record % 21 }
 
 pub fn inspect(edit check: Check, count: Size, value_of: fn(Int) -> Int) {
   for record in check.draw(count) { check.report(record, [value_of(record)]) }
+}
+
+// Inspects one more record, whose value is none if it's lost.
+pub fn inspect_next(edit check: Check, value_of: fn(Int) -> Int?) {
+  record = check.draw(1)[0]
+  match value_of(record) {
+    some(value) => check.report(record, [value])
+    none => check.report_missing(record)
+  }
+}
+
+// Expects the advice to be to keep going until the claim's score confirms it. It returns the
+// forecast before each finding, so there's one for each record that this took.
+pub fn keep_going(take check: Check, value_of: fn(Int) -> Int?) -> List<Int> {
+  var forecasts = List<Int>()
+  while check.advice() is :keep_going {
+    forecasts.push(check.forecast().to_inspect)
+    inspect_next(edit check, value_of)
+  }
+
+  expect check.advice() == :stop_confirmed and check.statuses()[0].standing == :confirmed_by_score
+  forecasts
 }
 
 // The claim that Ada outnumbers Bo, from a tally that gives her `count`, with no list.
