@@ -1,7 +1,7 @@
 // The forecast and the advice after a finding that's unlike the others.
 
 import confident { Claim }
-import ./samples { check_of, fill, grams, keep_going, loose_fill }
+import ./samples { check_of, fill, grams, inspect, inspect_next, keep_going, loose_fill }
 
 test "an early vote for the winner doesn't call for a full count" {
   check = check_of(Claim.outnumbers("Ada", 300, 100, 100_000), 100_000, 13)
@@ -28,4 +28,93 @@ test "an early large value doesn't call for a full count" {
 test "an early large value doesn't call for a full count if there's no spread either" {
   forecasts = keep_going(check_of(loose_fill(none), 20_000, 1), record => with_heavy_packet(record))
   expect forecasts.size == 526
+}
+
+// One packet that may weigh anything or be lost, and the turn at which it's drawn.
+type Weight = Int where 0 <= it <= 10_000
+type Turn = Int where 0 <= it <= 60
+data Odd { weight: Weight?, turn: Turn, seed: u8 }
+
+// What's on file: nothing, the true weights, those but for the odd packet, or the reported average.
+type Filed = nothing | all_right | right_but_for_it | the_average
+
+const packets = 10_000
+
+fn Odd.record(self) -> Int {
+  var check = check_of(fill(none), packets, @seed)
+  check.draw(@turn + 1)[@turn]
+}
+
+fn Odd.list(self, filed: Filed) -> List<Int>? {
+  record = @record()
+  var list = List.filled_by(packets, other => grams(other))
+  match filed {
+    :nothing => return none
+    :all_right => list[record] = @weight else 0
+    :right_but_for_it => {}
+    :the_average => list = List.filled(packets, 505)
+  }
+
+  list
+}
+
+test "whatever one packet holds, a quick check keeps going, and a spread keeps its forecast near" (
+  odd: Odd,
+  filed: Filed,
+  has_spread: Bool,
+) {
+  stated = Claim { ..loose_fill(if has_spread { 6.0 } else { none }), recorded: odd.list(filed) }
+  record = odd.record()
+  forecasts = keep_going(check_of(stated, packets, odd.seed), drawn => {
+    if drawn == record { odd.weight.map(weight => Int(weight)) } else { some(grams(drawn)) }
+  })
+
+  // That was well under the work of a full count, so it was right to keep going.
+  expect forecasts.size < packets / 4
+  if has_spread and forecasts.get(odd.turn + 1) is some(forecast) {
+    left = forecasts.size - odd.turn - 1
+    expect (forecast - left).abs() <= left / 2 + 100
+  }
+}
+
+test "whatever one packet holds, it doesn't put off the full count of a false claim" (
+  odd: Odd,
+  filed: Filed,
+) {
+  var check = check_of(Claim { ..loose_fill(6.0), recorded: odd.list(filed) }, packets, odd.seed)
+  record = odd.record()
+  while check.advice() is :keep_going {
+    inspect_next(edit check, drawn => {
+      if drawn == record { odd.weight.map(weight => Int(weight)) } else { some(grams(drawn) - 10) }
+    })
+  }
+
+  // A heavy enough packet can get it confirmed, as the risk allows.
+  expect check.advice() is :count_everything | :stop_confirmed and check.drawn().size <= 300
+}
+
+type Votes = Int where 100 <= it <= 400
+
+test "one vote among blank ballots doesn't call for a full count, whenever it comes" (
+  bo: Votes,
+  turn: Turn,
+  is_for_ada: Bool,
+) {
+  stated = Claim.outnumbers("Ada", bo + 200, bo, 100_000)
+  first = check_of(stated, 100_000).forecast().to_inspect
+  for spread in [stated.spread, none] {
+    var check = check_of(Claim { ..stated, spread }, 100_000)
+    inspect(edit check, turn, _ => 0)
+    inspect(edit check, 1, _ => if is_for_ada { 1 } else { -1 })
+    expect check.advice() == :keep_going
+    expect spread is none or check.forecast().to_inspect <= first + first / 4
+  }
+}
+
+test "one lost packet doesn't hide that the rest weigh more than is on file" {
+  recorded = List.filled_by(100_000, record => grams(record) - 5 + Int(record % 25 == 0))
+  check = check_of(Claim { ..fill(6.0), recorded }, 100_000, 1)
+  lost = (copy check).draw(20)[19]
+  forecasts = keep_going(check, record => if record == lost { none } else { grams(record) })
+  expect forecasts[0] > 30_000 and forecasts[20] < 2_000
 }
