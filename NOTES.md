@@ -24,6 +24,7 @@ None.
 18. Revising one claim never changes another's score or standing.
 19. A refused revision changes nothing.
 20. A revision never changes the bet on a record that has already been drawn.
+21. A full count is only advised if it's the less work even on a hopeful reading of the findings. The hopeful reading of a lone unusual finding is that it's the only one.
 
 ## Other rules that a user would notice
 - A score waits for findings that were drawn earlier, but settling a claim outright uses every finding that has come back.
@@ -33,7 +34,8 @@ None.
 - If one claim fails, the others are still checked. The advice is to stop only when none is open.
 - A missing record that turns up is refused, even by `report_verified`. To correct any finding, repeat the check from its plan.
 - A claim that its own reported figure doesn't support, such as a reported tie, is accepted. Unless its list supports it, it's usually sent straight to a full count.
-- A full count is only advised if it's the less work even on a hopeful reading of the findings. A finding that has come back is work done either way, even if it isn't scored yet. That advice isn't binding, and later findings can change it.
+- A finding that has come back is work done, whether sampling goes on or there's a full count, even if it isn't scored yet. The advice to count isn't binding, and later findings can change it.
+- With no `spread`, or for a list's errors, a finding is unusual if its squared distance from the mean is over a quarter of the sum of the others'. That mean and sum leave out the two lowest and the two highest.
 - The forecast believes the reported average until the scored findings are 2.5 standard errors from it. It's for the one open claim that needs the most work.
 - If a claim is true of its list, the forecast and the advice start from the list in place of `reported` and `spread`. One early mismatch in a large check doesn't call for a full count.
 - A list's average is believed until the mismatches are 2.5 standard errors from it, which takes seven of one size and direction. The forecast goes back to `reported` and `spread` once the list is plainly wrong and its errors vary more than the values do.

@@ -141,6 +141,10 @@ The forecast doesn't read the values of findings that are waiting for an earlier
 
 A full count is advised when sampling looks like more work. The plan's `count_cost` says how the work for a record in a full count compares with that for a drawn one, and is 0.5 by default.
 
+**A lone unusual finding is taken to be the only one,** since early findings can't show how rare a value is. It may be a lost record, a very large value, or a vote among blank ballots. What it did to the score and the total still counts, but no more like it are expected. That goes for the advice always, and for the forecast if you gave a `spread` or a list guides it. A finding is unusual if it's over 2.5 spreads from `reported`. With no `spread`, or with a list, it has to stand far out from the other findings.
+
+The rule's limit is the two lowest and the two highest findings. Any more are believed, so a third early lost record can call for a full count, even if that was only bad luck. And until the third comes, the forecast can be too low.
+
 The package reads no files, clock or randomness. To pick a check up later, or to let an observer repeat it, keep the plan, the number drawn and the findings. Start the same plan, draw that many, and report the findings again, using `report_verified` for any that are out of bounds. Keep each revision too, with how many records had been drawn, and make it again at that point in the draws.
 
 ## What the risk limit needs from you
@@ -211,6 +215,7 @@ These hold for every plan, finding, revision and order of calls. `stet prove` ch
 - That the bets are bold enough to confirm a true claim soon, with a list that's right, slightly wrong or badly wrong, or with none. No list leaves less than a quarter of the score.
 - That a list which the claim is false of changes neither the forecast nor the advice.
 - That a full count is advised when it should be, and that neither that nor the forecast depends on the order of findings.
+- That a lone unusual finding doesn't call for a full count, with or without a list or a spread, and that a check which needs one is still sent to it. With a right tally of 600 to 400 in 100,000, bad luck sends 1 of the 200 tested checks to a full count.
 - That a claim with broken bounds adds nothing to the forecast for the others.
 - The size of the forecast. For the tests' votes, fault rates and weights, it's within a quarter of the average work if the report and its spread are right. One check can easily take half or double that. With a right list, it's within a quarter of each tested check's work, but can be too high if a few large values carry the margin.
 - That you can ask for the advice, the forecast and the statuses after each of a million findings, in seconds all told, unless the lead is tiny. The same goes for `awaited()` and `discrepancies()`, while their lists are short. With a list, two million findings and all those questions take about 15 seconds.

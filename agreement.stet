@@ -2,14 +2,14 @@
 
 import ./claims { Target }
 import ./handicap { Par }
-import ./shape { Sample, Shape }
+import ./shape { Sample, Shape, Summary }
 
 pub type Agreement {
   pub readonly par: Par,
   // The shape that the records have if the list is right.
   pub readonly listed: Shape,
   // Each finding less what's on file, on a Shape's scale.
-  pub readonly errors: Sample,
+  pub readonly errors: Summary,
   // The same, as a share of what the bets on the list expected of that record. It's -1 if they lose
   // their whole stake, and is kept to 1 so that a rare windfall doesn't look like a wide spread.
   pub readonly shares: Sample,
@@ -22,7 +22,7 @@ pub fn Agreement.new(target: Target, par: Par) -> Agreement {
   }
 
   listed = Shape(values.mean, values.variance())
-  Agreement { par, listed, errors: Sample.empty(), shares: Sample.empty() }
+  Agreement { par, listed, errors: Summary.empty(), shares: Sample.empty() }
 }
 
 pub fn Agreement.add(edit self, points: i128, on_file: i128, span: i128) {

@@ -3,7 +3,7 @@
 import ./agreement { Agreement }
 import ./claims { Claim, Figures, Target, figures_of }
 import ./score { Risk, Score }
-import ./shape { Sample, Shape }
+import ./shape { Shape, Summary }
 
 // A value is kept as it was given, even if it's outside the bounds.
 pub type Finding = awaited | missing | value(Int)
@@ -48,7 +48,7 @@ pub type Evidence {
   awaited_in_block: List<Int>,
   // These have been given the first `scored` findings. Later ones wait for those drawn before them.
   pub readonly score: Score,
-  pub readonly sample: Sample,
+  pub readonly values: Summary,
   pub readonly agreement: Agreement?,
   pub readonly scored: Size,
 }
@@ -105,7 +105,7 @@ pub fn Evidence.new(target: Target, risk: Risk) -> Evidence {
     has_broken_bounds: false,
     awaited_in_block: [],
     score: opening,
-    sample: Sample.empty(),
+    values: Summary.empty(),
     scored: 0,
   }
 }
@@ -143,7 +143,7 @@ pub fn Evidence.add(edit self, turn: Int, finding: Finding, drawn: [Int]) {
     points = earned(@target, @findings[@scored])
     on_file = @target.points_on_file(drawn[@scored])
     @score.add(points, on_file, revised_shape(@target, @revisions, @scored))
-    @sample.add(F64(points) / F64(@target.span()))
+    @values.add(F64(points) / F64(@target.span()))
     if edit @agreement is some(so_far) { so_far.add(points, on_file, @target.span()) }
     @scored += 1
   }

@@ -56,7 +56,7 @@ pub fn is_better_counted(evidence: Evidence, count_cost: F64) -> Bool {
 fn likely_outlook(evidence: Evidence) -> Outlook {
   agreement = guiding_list(evidence) else return Outlook { whole: likely_shape(evidence) }
   Outlook {
-    whole: listed_shape(evidence, agreement, likely_error(agreement.errors)),
+    whole: listed_shape(evidence, agreement, likely_error(agreement.errors.usual())),
     against_list: shape_against_list(agreement.shares, likely_error(agreement.shares), 1.0),
   }
 }
@@ -64,7 +64,7 @@ fn likely_outlook(evidence: Evidence) -> Outlook {
 fn hopeful_outlook(evidence: Evidence) -> Outlook {
   agreement = guiding_list(evidence) else return Outlook { whole: hopeful_shape(evidence) }
   Outlook {
-    whole: listed_shape(evidence, agreement, hopeful_error(agreement.errors)),
+    whole: listed_shape(evidence, agreement, hopeful_error(agreement.errors.usual())),
     against_list: shape_against_list(
       agreement.shares,
       hopeful_error(agreement.shares),
@@ -78,7 +78,7 @@ fn hopeful_outlook(evidence: Evidence) -> Outlook {
 fn guiding_list(evidence: Evidence) -> Agreement? {
   agreement = try evidence.agreement
   is_wrong = agreement.shares.sum_of_squares() > most_bad_luck
-  if is_wrong and agreement.errors.variance() > evidence.sample.variance() {
+  if is_wrong and agreement.errors.usual().variance() > evidence.values.usual().variance() {
     none
   } else {
     agreement
@@ -102,9 +102,9 @@ fn noise_in(errors: Sample) -> F64 { errors.sum_of_squares().sqrt() / max(errors
 // The list's shape, put right for the errors that were found, and for this one in each other
 // record.
 fn listed_shape(evidence: Evidence, agreement: Agreement, error: F64) -> Shape {
-  errors = agreement.errors.mean * F64(evidence.scored) + error * F64(evidence.score.left)
+  errors = agreement.errors.all.mean * F64(evidence.scored) + error * F64(evidence.score.left)
   mean = (agreement.listed.mean + errors / F64(evidence.target.records)).clamp(0.0, 1.0)
-  Shape(mean, max(agreement.listed.variance(), evidence.sample.variance()))
+  Shape(mean, max(agreement.listed.variance(), evidence.values.usual().variance()))
 }
 
 // This many of the worst mismatches are put down to bad luck, and aren't expected to go on. Nor are
@@ -118,45 +118,66 @@ fn shape_against_list(shares: Sample, error: F64, bad_luck: F64) -> Shape {
 // As near to the report as the findings allow. If it gave no spread, the values vary no more than
 // those that have been seen.
 fn hopeful_shape(evidence: Evidence) -> Shape {
-  reach = evidence.sample.mean + errors_to_give_up * standard_error(evidence)
+  sample = usual_values(evidence)
+  reach =
+    mean_if_rest_are_like(evidence, sample) + errors_to_give_up * standard_error(evidence, sample)
   mean = min(evidence.reported().mean, reach)
-  if evidence.figures.spread is not none { return Shape { ..pooled_shape(evidence), mean } }
+  if evidence.figures.spread is not none { return Shape { ..pooled_shape(evidence, sample), mean } }
 
   // Whole numbers have to vary a little, if their mean isn't one.
   span = F64(evidence.target.span())
   fraction = (mean * span).floor_mod(1.0)
-  Shape(mean, max(evidence.sample.variance(), fraction * (1.0 - fraction) / span.powi(2)))
+  Shape(mean, max(sample.variance(), fraction * (1.0 - fraction) / span.powi(2)))
 }
 
 // A close margin is lost in the noise of a small sample, so going by the findings alone would make
-// the forecast swing wildly. It moves from the report toward them as they contradict it.
+// the forecast swing wildly. It moves from the report toward them as they contradict it. With no
+// spread, nothing says that an unusual finding is rare, so they all count.
 fn likely_shape(evidence: Evidence) -> Shape {
   reported = evidence.reported()
-  seen = evidence.sample.mean
+  sample = if evidence.figures.spread is none {
+    evidence.values.all
+  } else {
+    usual_values(evidence)
+  }
+
+  seen = mean_if_rest_are_like(evidence, sample)
   surprise = (reported.mean - seen).abs()
-  noise = errors_to_doubt * standard_error(evidence)
+  noise = errors_to_doubt * standard_error(evidence, sample)
   trust = if surprise <= noise { 1.0 } else { (noise / surprise).powi(2) }
-  Shape { mean: seen + trust * (reported.mean - seen), width: pooled_shape(evidence).width }
+  Shape { mean: seen + trust * (reported.mean - seen), width: pooled_shape(evidence, sample).width }
+}
+
+// The findings that the unseen records are taken to be like. Early findings can't show how rare a
+// value is, so a lone unusual one is taken to be the only one.
+fn usual_values(evidence: Evidence) -> Sample {
+  evidence.values.usual(evidence.figures.spread.map(_ => evidence.reported()))
+}
+
+// The mean of all the records. A finding that's left out of the sample is still one of them.
+fn mean_if_rest_are_like(evidence: Evidence, sample: Sample) -> F64 {
+  scored_share = F64(evidence.scored) / F64(evidence.target.records)
+  sample.mean + (evidence.values.all.mean - sample.mean) * scored_share
 }
 
 // The report counts for a few records, so that a few alike don't look like certainty. It counts for
 // fewer if its spread was only assumed.
-fn pooled_shape(evidence: Evidence) -> Shape {
+fn pooled_shape(evidence: Evidence, sample: Sample) -> Shape {
   weight = if evidence.figures.spread is none { 2.0 } else { 10.0 }
-  evidence.sample.pooled_with(evidence.reported(), weight)
+  sample.pooled_with(evidence.reported(), weight)
 }
 
-// How far the findings' mean is likely to be from that of all the records.
-fn standard_error(evidence: Evidence) -> F64 {
-  if evidence.scored == 0 { return F64.infinity() }
+// How far the sample's mean is likely to be from that of all the records.
+fn standard_error(evidence: Evidence, sample: Sample) -> F64 {
+  if sample.count == 0.0 { return F64.infinity() }
 
   // Findings understate the variance until a rare value has turned up, so the report has a say.
-  pooled = pooled_shape(evidence)
+  pooled = pooled_shape(evidence, sample)
   var reported = evidence.reported()
   if evidence.figures.spread is none { reported.width = pooled.width }
   variance = max(pooled.variance(), reported.variance())
   unseen_share = F64(evidence.score.left) / F64(evidence.target.records)
-  (variance / F64(evidence.scored) * unseen_share).sqrt()
+  (variance / sample.count * unseen_share).sqrt()
 }
 
 // How many more findings it would take if the records were like this.
@@ -170,7 +191,7 @@ fn records_needed_if(evidence: Evidence, outlook: Outlook) -> Size {
   whole = outlook.whole
 
   // The unseen records have to make up the difference, as far as their bounds allow.
-  owed = (whole.mean - evidence.sample.mean) * F64(evidence.scored) / F64(score.left)
+  owed = (whole.mean - evidence.values.all.mean) * F64(evidence.scored) / F64(score.left)
   rest = Shape { ..whole, mean: (whole.mean + owed).clamp(0.0, 1.0) }
 
   var enough = records_to_settle_outright(score, span, rest.mean)

@@ -62,3 +62,45 @@ pub fn Sample.pooled_with(self, other: Shape, count: F64) -> Shape {
     (@squares + other.variance() * count + between) / all,
   )
 }
+
+// This many of the lowest values can be left out, and as many of the highest. With only one, two
+// early votes among blank ballots would still call for a full count.
+const most_left_out = 2
+
+// A value is unusual if it's more than this many standard deviations from the expected mean.
+const deviations_to_stand_out = 2.5
+
+// A Sample that can leave out its few most unusual values.
+pub type Summary {
+  pub readonly all: Sample = Sample {},
+  // The lowest and the highest values, in order.
+  ends: List<F64> = [],
+  // The others. Taking a huge value back out of `all` would leave nothing but rounding errors.
+  middle: Sample = Sample {},
+}
+
+pub fn Summary.empty() -> Summary { Summary {} }
+
+pub fn Summary.add(edit self, value: F64) {
+  @all.add(value)
+  @ends.insert(@ends.partition_point(end => end < value), value)
+  if @ends.size > 2 * most_left_out { @middle.add(@ends.remove(most_left_out)) }
+}
+
+// Leaves out those at either end that are unusual. If no shape was expected, that's any which
+// varies over a quarter as much as the whole middle, so a value that has come six times is never
+// left out.
+pub fn Summary.usual(self, expected: Shape? = none) -> Sample {
+  (mean, reach) = match expected {
+    some(shape) => (shape.mean, deviations_to_stand_out * shape.variance().sqrt())
+    none => (@middle.mean, (@middle.squares / 4.0).sqrt())
+  }
+
+  if @ends.all(end => (end - mean).abs() <= reach) { return @all }
+  var kept = @middle
+  for end in @ends {
+    if (end - mean).abs() <= reach { kept.add(end) }
+  }
+
+  kept
+}

@@ -6,3 +6,36 @@ test "pooling gives the mean and the variance of all the values together" {
   pooled = sample.pooled_with(Shape(0.75, 0.0625), 2.0)
   expect pooled.mean == 0.5 and pooled.variance().is_near(0.125, 1e-12)
 }
+
+fn summary_of(values: [F64]) -> Summary {
+  var summary = Summary.empty()
+  for value in values { summary.add(value) }
+  summary
+}
+
+type Tenths = Int where 0 <= it <= 10
+
+test "just the two lowest and two highest values are left out, if they're far from what's expected" (
+  tenths: List<Tenths>,
+) {
+  values = tenths.map(tenth => F64(tenth) / 10.0)
+  var plain = Sample.empty()
+  for at, value in values.sorted_by(value => value) {
+    if 2 <= at < values.size - 2 or 0.25 < value < 0.75 { plain.add(value) }
+  }
+
+  usual = summary_of(values).usual(Shape(0.5, 0.01))
+  expect usual.count == plain.count and (usual.mean - plain.mean).abs() < 1e-12
+  expect (usual.variance() - plain.variance()).abs() < 1e-12
+}
+
+test "with nothing expected, a value stops being unusual once it has come six times" {
+  (times, kept) = each((1, 0), (2, 0), (3, 1), (5, 3), (6, 6), (50, 50))
+  usual = summary_of(List.filled(1_000, 0.0) + List.filled(times, 1.0)).usual()
+  expect usual.count == F64(1_000 + kept)
+}
+
+test "a huge value that's left out leaves no trace in the variance of tiny ones" {
+  tiny = List.filled_by(100, at => F64(at % 2) * 2e-15)
+  expect (summary_of([1.0] + tiny).usual().variance() / 1e-30).is_near(1.0, 1e-9)
+}

@@ -1,6 +1,6 @@
 // The forecast and the advice after a finding that's unlike the others.
 
-import confident { Claim }
+import confident { Advice, Check, Claim, Plan }
 import ./samples { check_of, fill, grams, inspect, inspect_next, keep_going, loose_fill }
 
 test "an early vote for the winner doesn't call for a full count" {
@@ -117,4 +117,21 @@ test "one lost packet doesn't hide that the rest weigh more than is on file" {
   lost = (copy check).draw(20)[19]
   forecasts = keep_going(check, record => if record == lost { none } else { grams(record) })
   expect forecasts[0] > 30_000 and forecasts[20] < 2_000
+}
+
+test "two early lost packets are put down to bad luck, but a third is believed" {
+  var check = check_of(Claim { ..fill(each(some(6.0), none)), threshold: 504 }, 100_000, 1)
+  inspect(edit check, 10, grams)
+  for advice in [Advice.keep_going, :keep_going, :count_everything] {
+    inspect_next(edit check, _ => none)
+    expect check.advice() == advice
+  }
+}
+
+// Without that record's own 5,000,000 they'd average 100, and the claim would be false.
+test "a large value that's taken to be the only one still counts toward the average" {
+  stated = Claim { ..fill(6.0), high: 5_000_000, threshold: 130, reported: 150.0 }
+  var check = Check(Plan { records: 100_000, claims: [stated], risk: 1e-20, seed: "1" })
+  inspect(edit check, 1, _ => 5_000_000)
+  expect keep_going(check, _ => 100).size < 300
 }
