@@ -1,7 +1,7 @@
 // The forecast and the advice for claims that have a list.
 
 import confident { Advice, Check, Claim }
-import ./samples { ada_has, ballot, check_of, inspect, invoice, invoices, vote }
+import ./samples { ada_has, ballot, check_of, inspect, invoice, invoices, keep_going, vote }
 
 // Inspects one record at a time for as long as that's advised, and returns the advice that ends it.
 fn follow(edit check: Check, value_of: fn(Int) -> Int) -> Advice {
@@ -113,4 +113,35 @@ test "a list that's only noise doesn't delay the full count of a false claim" {
   expect follow(edit check, record => 475 + record % 21) == :count_everything
   expect follow(edit plain, record => 475 + record % 21) == :count_everything
   expect check.drawn().size <= plain.drawn().size
+}
+
+// The claim that at most this many in 1,000 records are faulty, with none on file as faulty.
+fn no_faults_on_file(at_most: Int, reported: F64, records: Size) -> Claim {
+  Claim {
+    name: "",
+    low: 0,
+    high: 1,
+    average: :at_most,
+    threshold: at_most,
+    per: 1_000,
+    reported,
+    recorded: List.filled(records, 0),
+  }
+}
+
+fn is_within_double(a: Int, b: Int) -> Bool { a < 2 * b and b < 2 * a }
+
+test "with no faults on file, the check keeps going, and clean findings move the forecast little" {
+  check = check_of(no_faults_on_file(20, 0.017, 20_000), 20_000, 1)
+  forecasts = keep_going(check, record => Int(record < 340))
+  expect forecasts.size == 6_702
+  for turn, record in (copy check).draw(6_000) {
+    expect record < 340 or is_within_double(forecasts[turn], forecasts[turn + 1])
+  }
+}
+
+test "with every ballot on file for the winner, the forecast doesn't flip back and forth" {
+  stated = Claim.outnumbers("Ada", 55_000, 45_000, 100_000, List.filled(100_000, 1))
+  forecasts = keep_going(check_of(stated, 100_000, 1), record => ballot(record, 55_000))[35..38]
+  expect forecasts.all(a => forecasts.all(b => is_within_double(a, b)))
 }
