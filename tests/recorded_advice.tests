@@ -145,3 +145,30 @@ test "with every ballot on file for the winner, the forecast doesn't flip back a
   forecasts = keep_going(check_of(stated, 100_000, 1), record => ballot(record, 55_000))[35..38]
   expect forecasts.all(a => forecasts.all(b => is_within_double(a, b)))
 }
+
+type PerThousand = Int where 10 <= it <= 100
+type Flagged = Int where 0 <= it <= 2
+
+// A couple of the first records may be on file as faulty, whatever they really are.
+test "at any fault rate, a clean finding that's on file as clean doesn't upset the forecast" (
+  rate: PerThousand,
+  flagged: Flagged,
+  seed: u8,
+) {
+  stated = no_faults_on_file(rate + rate / 4, F64(rate) / 1_000.0, 10_000)
+  var probe = check_of(stated, 10_000, seed), list = List.filled(10_000, 0)
+  for record in probe.draw(flagged) { list[record] = 1 }
+
+  var check = check_of(Claim { ..stated, recorded: copy list }, 10_000, seed)
+  var before = check.forecast().to_inspect
+  while before > 0 and check.drawn().size < 2_000 {
+    record = check.draw(1)[0]
+    is_faulty = record < 10 * rate
+    check.report(record, [Int(is_faulty)])
+    after = check.forecast().to_inspect
+
+    // The last few forecasts have to halve, as they count down.
+    if not is_faulty and list[record] == 0 { expect is_within_double(before + 20, after + 20) }
+    before = after
+  }
+}
