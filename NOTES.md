@@ -38,7 +38,7 @@ None.
 - With no `spread`, or for a list's errors, a finding is unusual if its squared distance from the mean is over a quarter of the sum of the others'. That mean and sum leave out the two lowest and the two highest.
 - The forecast believes the reported average until the scored findings are 2.5 standard errors from it. It's for the one open claim that needs the most work.
 - If a claim is true of its list, the forecast and the advice start from the list in place of `reported` and `spread`. One early mismatch in a large check doesn't call for a full count.
-- A list's average is believed until the mismatches are 2.5 standard errors from it, which takes seven of one size and direction. The forecast goes back to `reported` and `spread` once the list is plainly wrong and its errors vary more than the values do.
+- A list's average is believed until the mismatches are 2.5 standard errors from it, which takes seven of one size and direction. The forecast goes back to `reported` and `spread` once the list is plainly wrong and its errors vary more than the values do. That's never so while one value is on file for all the scored findings, leaving out up to two on each side of it.
 - If a claim is false of its list, its score, standing, forecast and advice are those that it would have with no list. It still has discrepancies.
 - A right list doesn't make a check much longer than none, and a true claim with a badly wrong list can still be confirmed by sampling.
 - The forecast doesn't learn the values' shape: it assumes the hardest values that have the average and the spread. It counts findings that aren't scored yet as work done, but doesn't read their values.

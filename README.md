@@ -118,6 +118,8 @@ The package adds up the list itself, and `reported` and `spread` need not agree 
 
 A list with a sliver of a margin is believed at first, even if `reported` is a landslide. Its forecast can then be far too high, and its advice a full count, though a few records might confirm the claim.
 
+A list with one value for every record, such as "no faults", goes on guiding the forecast and the advice. They learn the real average from the findings, and not from `reported`, so the early forecasts can be far too low.
+
 ## Calls
 | Call | What it does |
 |-|-|
@@ -216,6 +218,7 @@ These hold for every plan, finding, revision and order of calls. `stet prove` ch
 - That a list which the claim is false of changes neither the forecast nor the advice.
 - That a full count is advised when it should be, and that neither that nor the forecast depends on the order of findings.
 - That a lone unusual finding doesn't call for a full count, with or without a list or a spread, and that a check which needs one is still sent to it. With a right tally of 600 to 400 in 100,000, bad luck sends 1 of the 200 tested checks to a full count.
+- That with no faults on file, a clean finding doesn't double or halve the forecast, until its last few records.
 - That a claim with broken bounds adds nothing to the forecast for the others.
 - The size of the forecast. For the tests' votes, fault rates and weights, it's within a quarter of the average work if the report and its spread are right. One check can easily take half or double that. With a right list, it's within a quarter of each tested check's work, but can be too high if a few large values carry the margin.
 - That you can ask for the advice, the forecast and the statuses after each of a million findings, in seconds all told, unless the lead is tiny. The same goes for `awaited()` and `discrepancies()`, while their lists are short. With a list, two million findings and all those questions take about 15 seconds.

@@ -78,7 +78,11 @@ fn hopeful_outlook(evidence: Evidence) -> Outlook {
 fn guiding_list(evidence: Evidence) -> Agreement? {
   agreement = try evidence.agreement
   is_wrong = agreement.shares.sum_of_squares() > most_bad_luck
-  if is_wrong and agreement.errors.usual().variance() > evidence.values.usual().variance() {
+
+  // Against one value on file, the errors vary just as much as the values, so comparing them would
+  // only compare their rounding.
+  if not is_wrong or agreement.on_file.usual().variance() == 0.0 { return agreement }
+  if agreement.errors.usual().variance() > evidence.values.usual().variance() {
     none
   } else {
     agreement
