@@ -1,6 +1,6 @@
 // Revising a claim's figures during a check.
 
-import confident { Check, Claim, Plan, RevisionError }
+import confident { Check, Claim, Forecast, Plan, RevisionError }
 import ./samples { ada_has, ballot, check_of, fill, grams, inspect, revise_to, tally }
 
 fn is_alike(a: Check, b: Check) -> Bool {
@@ -215,4 +215,34 @@ test "a list that supports its claim still guides the forecast and the advice" {
   expect (check.forecast().to_inspect - before).abs() <= 5
   while check.advice() is :keep_going { inspect(edit check, 1, record => ballot(record, 5_100)) }
   expect check.advice() == :stop_confirmed and 340 <= check.drawn().size <= 360
+}
+
+test "a revision that's undone changes nothing, even if an earlier one isn't scored yet" {
+  var plain = check_of(tally(6_000, 10_000), 10_000, 1)
+  _ = plain.draw(10)
+  revise_to(edit plain, tally(5_170, 10_000))
+  _ = plain.draw(3_884)
+
+  var check = copy plain
+  revise_to(edit check, tally(5_300, 10_000))
+  revise_to(edit check, tally(5_170, 10_000))
+  expect check.forecast() == Forecast { to_inspect: 3_894, to_draw: 0 }
+  expect check.advice() == :keep_going
+  for record in plain.awaited() {
+    check.report(record, [ballot(record, 5_170)])
+    plain.report(record, [ballot(record, 5_170)])
+    expect is_alike(check, plain)
+  }
+
+  expect finish_alike(check, plain, record => ballot(record, 5_170)) == 4_161
+}
+
+test "revising by one vote hardly moves the forecast, even if an earlier revision isn't scored yet" {
+  var check = check_of(tally(505_000, 1_000_000), 1_000_000, 1)
+  _ = check.draw(50)
+  revise_to(edit check, tally(550_000, 1_000_000))
+  _ = check.draw(2_000)
+  expect check.forecast().to_inspect == 707
+  revise_to(edit check, tally(550_001, 1_000_000))
+  expect 670 <= check.forecast().to_inspect <= 740
 }
