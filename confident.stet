@@ -530,6 +530,20 @@ pub proof fn order_makes_no_difference(a: Check, b: Check) {
   }
 }
 
+// Revising a claim in mid-check and straight back leaves the check just as it was, so no answer can
+// differ, then or later.
+internal fn undoing_leaves_no_trace(before: Check, at: Int, detour: Figures) -> ProofOnly<Bool> {
+  require 0 <= at < before.evidence.size, not before.drawn().is_empty()
+
+  claim if succeeds { result }
+
+  var check = copy before
+  figures = before.evidence[at].figures
+  check.revise(at, detour.reported, detour.spread)
+  check.revise(at, figures.reported, figures.spread)
+  proof_only(identical(check, before))
+}
+
 // A claim's status rests on its own findings and revisions alone, whatever other claims are checked
 // with it, and whatever their values do to their bounds. If it has a list, it matters whose
 // findings they are.

@@ -246,3 +246,56 @@ test "revising by one vote hardly moves the forecast, even if an earlier revisio
   revise_to(edit check, tally(550_001, 1_000_000))
   expect 670 <= check.forecast().to_inspect <= 740
 }
+
+// Some draws, then some findings in draw order, and perhaps a revision to Ada's share. After
+// that, there may be a detour through other shares.
+type Percent = Int where 51 <= it <= 70
+data Round { draws: u8, findings: u8, percent: Percent?, detour: List<Percent> }
+type Rounds = List<Round> where it.size <= 8
+
+fn share(percent: Int, extra_votes: Int = 0) -> Claim {
+  tally(percent * 10_000 + extra_votes, 1_000_000)
+}
+
+fn play(edit check: Check, round: Round) {
+  _ = check.draw(round.draws)
+  for record in check.awaited().first_items(round.findings / 2) {
+    check.report(record, [ballot(record, 530_000)])
+  }
+
+  if round.percent is some(percent) { revise_to(edit check, share(percent)) }
+}
+
+test "any revisions that are undone before the next draw change no answer, then or later" (
+  planned: Percent,
+  rounds: Rounds,
+) {
+  var plain = check_of(share(planned), 1_000_000), check = copy plain, current = planned
+  for round in rounds {
+    play(edit plain, round)
+    play(edit check, round)
+    expect is_alike(check, plain)
+
+    current = round.percent else current
+    for percent in round.detour + [current] { revise_to(edit check, share(percent)) }
+    expect is_alike(check, plain)
+  }
+}
+
+test "whatever revisions are waiting to be scored, one more vote hardly moves the forecast" (
+  planned: Percent,
+  waiting: List<(u8, Percent)>,
+  draws: u16,
+) {
+  var check = check_of(share(planned), 1_000_000), current = planned
+  for (gap, percent) in waiting {
+    _ = check.draw(Int(gap) + 1)
+    revise_to(edit check, share(percent))
+    current = percent
+  }
+
+  _ = check.draw(draws % 4_000)
+  before = check.forecast().to_inspect
+  revise_to(edit check, share(current, extra_votes: 1))
+  expect (check.forecast().to_inspect - before).abs() <= before / 10 + 2
+}
