@@ -25,6 +25,7 @@ None.
 19. A refused revision changes nothing.
 20. A revision never changes the bet on a record that has already been drawn.
 21. A full count is only advised if it's the less work even on a hopeful reading of the findings. The hopeful reading of a lone unusual finding is that it's the only one.
+22. A revision that's undone before the next draw changes no forecast or advice, then or later.
 
 ## Other rules that a user would notice
 - A score waits for findings that were drawn earlier, but settling a claim outright uses every finding that has come back.
@@ -48,6 +49,6 @@ None.
 - A revision is refused if there's no such claim, and otherwise as a plan would be for those figures, with `:reported` before `:spread`.
 - A revision takes no fresh seed, so the package can't tell whether it was chosen to suit the coming draws. README.md has to warn of that.
 - Revising before the first draw is the same as having had those figures in the plan. Giving a claim the figures that it has changes nothing.
-- Of several revisions between two draws, only the last is bet on. So one that's undone before the next draw costs nothing.
+- Of several revisions between two draws, only the last is bet on.
 - Revising very often doesn't stop a true claim from being confirmed by sampling, even if the figures are wrong.
 - A revision never reopens a settled claim. If its score is still moving with later findings, that goes by the new figures.

@@ -180,6 +180,7 @@ These hold for every plan, finding, revision and order of calls. `stet prove` ch
 **Revisions**
 - A revision is accepted exactly when the plan has that claim, and would take those figures for it. It's refused as no such claim exactly when there's none. A refused one changes nothing, and nor does giving a claim the figures that it already has.
 - At the moment of a revision, no status, draw, finding or discrepancy changes, and nothing about any other claim does.
+- After the first draw, revising a claim and then straight back leaves the check exactly as it was. So it changes no forecast or advice, then or later.
 - Before the first draw, a revision puts its figures in the plan, and the statuses from then on are that plan's.
 - A revision never changes the bet on a record that's already drawn. That a revision in mid-check makes the later bets follow its figures is only tested.
 

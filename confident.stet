@@ -186,7 +186,7 @@ pub fn Check.new(plan: Plan) -> Check fails PlanError {
       and 0.0 < plan.count_cost <= 1.0)
   claim if succeeds { identical(result.plan, plan) and result.drawn().is_empty() }
   claim if succeeds {
-    every one in result.evidence { one.revisions.is_empty() }
+    every one in result.evidence { one.revisions.made.is_empty() }
   }
 
   records = Size.of(plan.records) else fail :record_count
@@ -364,7 +364,7 @@ pub fn Check.revise(edit self, at: Int, reported: F64, spread: F64? = none) fail
   claim succeeds
     == (0 <= at < @plan.claims.size
       and claims.makes_sense(Claim { ..(old @plan).claims[at], reported, spread }))
-  claim if fails or (old @evidence)[at].figures == (Figures { reported, spread }) {
+  claim if fails or (old @evidence)[at].figures() == (Figures { reported, spread }) {
     identical(self, old self)
   } else {
     has_revised(old self, self, at, Figures { reported, spread })
@@ -385,7 +385,7 @@ pub fn Check.revise(edit self, at: Int, reported: F64, spread: F64? = none) fail
   one = @evidence.get(at) else fail :no_such_claim(at)
   figures = Figures { reported, spread }
   figures.check_for(one.target.stated) catch flaw { fail :bad_claim(one.target.stated.name, flaw) }
-  if figures == one.figures { return }
+  if figures == one.figures() { return }
   if not @deck.drawn.is_empty() { return @evidence[at].revise(figures) }
 
   // Nothing has been bet yet, so the plan itself can change.
@@ -538,7 +538,7 @@ internal fn undoing_leaves_no_trace(before: Check, at: Int, detour: Figures) -> 
   claim if succeeds { result }
 
   var check = copy before
-  figures = before.evidence[at].figures
+  figures = before.evidence[at].figures()
   check.revise(at, detour.reported, detour.spread)
   check.revise(at, figures.reported, figures.spread)
   proof_only(identical(check, before))
@@ -621,15 +621,14 @@ spec fn has_revised(before: Check, after: Check, at: Int, figures: Figures) -> B
   if not (0 <= at < before.evidence.size == after.evidence.size) { return false }
   one = after.evidence[at]
   stated = Claim { ..before.plan.claims[at], reported: figures.reported, spread: figures.spread }
-  identical(one.figures, figures)
+  one.figures() == figures
     and if before.drawn().is_empty() {
       identical(after.plan, Plan {
         ..before.plan,
         claims: before.plan.claims.with_item_at(at, stated),
-      }) and one.revisions.is_empty()
+      }) and one.revisions.made.is_empty()
     } else {
       identical(after.plan, before.plan)
-        and identical(one.revisions.get(before.drawn().size), some(figures))
     }
 }
 
@@ -647,7 +646,7 @@ spec fn has_accepted(before: Check, after: Check, record: Int, findings: [Findin
 }
 
 spec fn keeps_figures(before: Evidence, after: Evidence) -> Bool {
-  identical(after.figures, before.figures) and identical(after.revisions, before.revisions)
+  identical(after.revisions, before.revisions)
 }
 
 // Whether every finding that had come back is still there.

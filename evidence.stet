@@ -2,6 +2,7 @@
 
 import ./agreement { Agreement }
 import ./claims { Claim, Figures, Target, figures_of }
+import ./revisions { Revisions }
 import ./score { Risk, Score }
 import ./shape { Shape, Summary }
 
@@ -30,12 +31,7 @@ const block_size = 1024
 
 pub type Evidence {
   pub readonly target: Target,
-  // The target's figures, or those that it was last revised to.
-  pub readonly figures: Figures,
-  // Each revision, by how many records had been drawn, which is the turn that it's first bet on.
-  pub readonly revisions: Map<Int, Figures>,
-  // The turn of the latest one.
-  pub readonly revised_at: Size?,
+  pub readonly revisions: Revisions,
   // One for each record that has been drawn, in draw order.
   pub readonly findings: List<Finding>,
   pub readonly drawn: ProofOnly<List<Int>>,
@@ -74,12 +70,8 @@ pub type Evidence {
   claim every turn, revised in @score.revised {
     identical(revised, revised_shape(@target, @revisions, turn))
   }
-  claim every turn, _ in @revisions { @revised_at is some(latest) and turn <= latest }
-  claim if @revised_at is some(turn) {
-    turn <= @findings.size and identical(@revisions.get(turn), some(@figures))
-  } else {
-    identical(@figures, figures_of(@target.stated))
-  }
+  claim every revision in @revisions.made { revision.turn <= @findings.size }
+  claim identical(@revisions.planned, figures_of(@target.stated))
   // The odds on the next record are set by just the ones before it.
   claim identical(@score.target, @target)
   claim @score.left == @target.records - @scored
@@ -87,15 +79,13 @@ pub type Evidence {
 
 pub fn Evidence.new(target: Target, risk: Risk) -> Evidence {
   claim identical(result.target, target) and result.findings.is_empty()
-  claim identical(result.score.goal, 1.0 / risk) and result.revisions.is_empty()
-  claim identical(result.figures, figures_of(target.stated))
+  claim identical(result.score.goal, 1.0 / risk) and result.revisions.made.is_empty()
+  claim identical(result.figures(), figures_of(target.stated))
 
   opening = Score(target, risk)
   Evidence {
     agreement: opening.on_list.map(bets => Agreement(target, bets.par)),
-    figures: figures_of(target.stated),
-    revisions: Map(),
-    revised_at: none,
+    revisions: Revisions(figures_of(target.stated)),
     target,
     findings: [],
     drawn: proof_only([]),
@@ -116,7 +106,7 @@ pub fn Evidence.await_next(edit self, record: Int) {
 
   claim @findings == old @findings + [:awaited] and identical(@target, old @target)
   claim @drawn == old @drawn + [record] and identical(@score, old @score)
-  claim identical(@revisions, old @revisions) and identical(@figures, old @figures)
+  claim identical(@revisions, old @revisions)
 
   if @findings.size % block_size == 0 { @awaited_in_block.push(0) }
   @awaited_in_block[@findings.size / block_size] += 1
@@ -130,7 +120,7 @@ pub fn Evidence.add(edit self, turn: Int, finding: Finding, drawn: [Int]) {
 
   claim @findings == (old @findings).with_item_at(turn, finding) and @drawn == old @drawn
   claim identical(@target, old @target) and identical(@score.goal, old @score.goal)
-  claim identical(@revisions, old @revisions) and identical(@figures, old @figures)
+  claim identical(@revisions, old @revisions)
 
   @findings[turn] = finding
   @awaited_in_block[turn / block_size] -= 1
@@ -152,22 +142,17 @@ pub fn Evidence.add(edit self, turn: Int, finding: Finding, drawn: [Int]) {
 // The bets change from the next draw. A record that's already drawn may have been seen, even if its
 // finding isn't back, and a bet that was chosen to suit it wouldn't be fair.
 pub fn Evidence.revise(edit self, figures: Figures) {
-  claim identical(self, Evidence {
-    ..old self,
-    figures,
-    revisions: @revisions,
-    revised_at: @revised_at,
-  })
+  claim identical(self, Evidence { ..old self, revisions: @revisions })
+  claim revised_alike(self, old self) and (identical(@figures(), figures) or @figures() == figures)
 
-  claim revised_alike(self, old self) and identical(@revisions.get(@findings.size), some(figures))
-
-  @figures = figures
-  @revisions[@findings.size] = figures
-  @revised_at = @findings.size
+  @revisions.revise(@findings.size, figures)
 }
 
+// The target's figures, or those that it was last revised to.
+pub fn Evidence.figures(self) -> Figures { @revisions.latest() }
+
 // The shape that the records have if the latest figures are right.
-pub fn Evidence.reported(self) -> Shape { Shape.reported(@target, @figures) }
+pub fn Evidence.reported(self) -> Shape { Shape.reported(@target, @figures()) }
 
 // How many records have to be inspected before `count` more are scored. A finding that came back
 // early is work that's already done.
@@ -370,7 +355,7 @@ proof fn filling_adds_up(target: Target, findings: [Finding], uninspected: Int, 
 // Whether the same revisions were made before each of the first one's draws. That's so of any two
 // that were never revised.
 pub spec fn revised_alike(a: Evidence, b: Evidence) -> Bool {
-  every turn in 0..a.findings.size { identical(a.revisions.get(turn), b.revisions.get(turn)) }
+  every turn in 0..a.findings.size { identical(a.revisions.at(turn), b.revisions.at(turn)) }
 }
 
 // It makes no difference in what order the findings came back, or how they were batched.
@@ -506,8 +491,8 @@ proof fn findings_bound_truth(target: Target, findings: [Finding], truth: [Int])
   }
 }
 
-fn revised_shape(target: Target, revisions: Map<Int, Figures>, turn: Int) -> Shape? {
-  Shape.reported(target, try revisions.get(turn))
+fn revised_shape(target: Target, revisions: Revisions, turn: Int) -> Shape? {
+  Shape.reported(target, try revisions.at(turn))
 }
 
 fn breaks_bounds(target: Target, finding: Finding) -> Bool {

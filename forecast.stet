@@ -126,7 +126,9 @@ fn hopeful_shape(evidence: Evidence) -> Shape {
   reach =
     mean_if_rest_are_like(evidence, sample) + errors_to_give_up * standard_error(evidence, sample)
   mean = min(evidence.reported().mean, reach)
-  if evidence.figures.spread is not none { return Shape { ..pooled_shape(evidence, sample), mean } }
+  if evidence.figures().spread is not none {
+    return Shape { ..pooled_shape(evidence, sample), mean }
+  }
 
   // Whole numbers have to vary a little, if their mean isn't one.
   span = F64(evidence.target.span())
@@ -139,7 +141,7 @@ fn hopeful_shape(evidence: Evidence) -> Shape {
 // spread, nothing says that an unusual finding is rare, so they all count.
 fn likely_shape(evidence: Evidence) -> Shape {
   reported = evidence.reported()
-  sample = if evidence.figures.spread is none {
+  sample = if evidence.figures().spread is none {
     evidence.values.all
   } else {
     usual_values(evidence)
@@ -155,7 +157,7 @@ fn likely_shape(evidence: Evidence) -> Shape {
 // The findings that the unseen records are taken to be like. Early findings can't show how rare a
 // value is, so a lone unusual one is taken to be the only one.
 fn usual_values(evidence: Evidence) -> Sample {
-  evidence.values.usual(evidence.figures.spread.map(_ => evidence.reported()))
+  evidence.values.usual(evidence.figures().spread.map(_ => evidence.reported()))
 }
 
 // The mean of all the records. A finding that's left out of the sample is still one of them.
@@ -167,7 +169,7 @@ fn mean_if_rest_are_like(evidence: Evidence, sample: Sample) -> F64 {
 // The report counts for a few records, so that a few alike don't look like certainty. It counts for
 // fewer if its spread was only assumed.
 fn pooled_shape(evidence: Evidence, sample: Sample) -> Shape {
-  weight = if evidence.figures.spread is none { 2.0 } else { 10.0 }
+  weight = if evidence.figures().spread is none { 2.0 } else { 10.0 }
   sample.pooled_with(evidence.reported(), weight)
 }
 
@@ -178,7 +180,7 @@ fn standard_error(evidence: Evidence, sample: Sample) -> F64 {
   // Findings understate the variance until a rare value has turned up, so the report has a say.
   pooled = pooled_shape(evidence, sample)
   var reported = evidence.reported()
-  if evidence.figures.spread is none { reported.width = pooled.width }
+  if evidence.figures().spread is none { reported.width = pooled.width }
   variance = max(pooled.variance(), reported.variance())
   unseen_share = F64(evidence.score.left) / F64(evidence.target.records)
   (variance / sample.count * unseen_share).sqrt()
@@ -240,8 +242,8 @@ type Revision { after: Size, purses: List<Purse> }
 
 // Only the latest is allowed for, as there may be one for each finding that's waiting to be scored.
 fn coming_revision(evidence: Evidence) -> Revision? {
-  turn = try evidence.revised_at
-  after = try Size.of(turn - evidence.scored)
+  latest = try evidence.revisions.made.last()
+  after = try Size.of(latest.turn - evidence.scored)
   Revision { after, purses: try evidence.score.purses_revised_to(evidence.reported()) }
 }
 
