@@ -64,7 +64,9 @@ check.revise(0, corrected.reported, corrected.spread)
 
 The score so far is kept, and the forecast and the advice go by the new figures at once. **The bets do so from the next draw.** Records that are already drawn keep their bets, even if their findings aren't back, since someone may have seen them. So if you expect a correction, don't draw far ahead.
 
-You can revise at any time, as often as you like. Before the first draw, it's the same as having had those figures in the plan. A settled claim stays settled, and a list guides as it did before.
+You can revise at any time, as often as you like. Before the first draw, it's the same as having had those figures in the plan. A settled claim stays settled, and a list guides as it did before. A revision that you undo before the next draw changes nothing.
+
+The forecast follows up to three revisions that are waiting for earlier findings to be scored. With more it's rough, as it takes the third to have the latest figures.
 
 ## Values that are on file
 A scanner keeps its reading of each ballot, and a ledger has each invoice's amount. Give those to a claim as `recorded`: one whole number for each record, in the records' order, each from `low` to `high`. Findings that agree with the list then build the score, so the work depends on the margin and the mismatches, and hardly on how much the values vary. A lead of 51% to 49% takes about 350 ballots in place of 16,000.
@@ -212,6 +214,7 @@ These hold for every plan, finding, revision and order of calls. `stet prove` ch
 ## What's only tested
 - **The risk limit itself.** It follows from the proved bets by Ville's inequality, if the draws are random and rounding is negligible, and that step isn't proved. Tests check that no bet on a false claim is expected to gain, with values up to nearly the whole range of an Int and up to 2^56 records. They also work out the exact risk over every draw order of small sets of records, and count false confirmations in 6,000 longer runs. For claims with lists, they check the bets and the exact risk on up to 30 records, and count false confirmations in 4,000 more runs. For someone who revises to suit each record before reporting it, they check the exact risk on 8 records, and count false confirmations in 2,000 runs.
 - That a revision makes no money, to within rounding, and leaves no purse in debt.
+- That revising by one vote hardly moves the forecast, whatever revisions are waiting to be scored. That undoing a revision before the first draw, or several at once, changes no forecast or advice.
 - That the bets, the forecast and the advice follow a revision, and that it saves work. If 55% was typed as 50.5% and is corrected after 50 findings, that's about 760 ballots in all on average, in place of 1,290.
 - That real seeds give every order about equally often.
 - That losing a record whose value is in bounds never helps a claim to be confirmed by its score.

@@ -2,7 +2,7 @@
 
 import ./agreement { Agreement }
 import ./evidence { Evidence }
-import ./score { Purse, Score, total, trust_in_list }
+import ./score { Deal, Purse, Score, dealt_again, total, trust_in_list }
 import ./shape { Sample, Shape }
 
 // The reported average is believed until the findings are this many standard errors from it.
@@ -14,6 +14,9 @@ const errors_to_give_up = 3.0
 
 // It takes this many mismatches in one direction to be that far from a list.
 const most_bad_luck = errors_to_give_up * errors_to_give_up
+
+// The forecast follows this many of the revisions that are waiting to be scored.
+const most_revisions = 3
 
 // What the records are taken to be like.
 data Outlook {
@@ -203,9 +206,12 @@ fn records_needed_if(evidence: Evidence, outlook: Outlook) -> Size {
   var enough = records_to_settle_outright(score, span, rest.mean)
   even = F64(score.slack) / F64(span * score.left)
   if not (0.0 < even < rest.mean) { return enough }
-  revision = coming_revision(evidence)
-  plain = Course { purses: score.purses, left: score.left, even, rest, revision }
-  bets = score.on_list else return plain.records_to_reach(score.goal, enough, is_exact: true)
+  redeals = coming_redeals(evidence)
+  plain = Course { purses: score.purses, left: score.left, even, rest, redeals }
+
+  // Each revision slows the search, so with several it stops early.
+  is_exact = redeals.size <= 1
+  bets = score.on_list else return plain.records_to_reach(score.goal, enough, is_exact)
 
   // Either set of purses may take the score to its goal, while the other holds its ground.
   to_gain = score.goal - score.value
@@ -225,7 +231,7 @@ fn records_needed_if(evidence: Evidence, outlook: Outlook) -> Size {
   }
 
   goal = total(score.purses) + to_gain / (1.0 - trust_in_list)
-  if enough > 1 and plain.money_after(enough - 1) >= goal {
+  if enough > 1 and plain.reaches(goal, enough - 1) {
     plain.records_to_reach(goal, enough, is_exact: false)
   } else {
     enough
@@ -234,17 +240,24 @@ fn records_needed_if(evidence: Evidence, outlook: Outlook) -> Size {
 
 // A set of purses, and the records that are left for it to bet on. `even` is the mean at which the
 // next bet is fair.
-type Course { purses: [Purse], left: Size, even: F64, rest: Shape, revision: Revision? = none }
+type Course { purses: [Purse], left: Size, even: F64, rest: Shape, redeals: [Redeal] = [] }
 
-// A revision that the bets will follow after this many more records, and its purses if that were
-// now.
-type Revision { after: Size, purses: List<Purse> }
+// A revision that the bets will follow after this many more records.
+type Redeal { after: Size, deal: Deal }
 
-// Only the latest is allowed for, as there may be one for each finding that's waiting to be scored.
-fn coming_revision(evidence: Evidence) -> Revision? {
-  latest = try evidence.revisions.made.last()
-  after = try Size.of(latest.turn - evidence.scored)
-  Revision { after, purses: try evidence.score.purses_revised_to(evidence.reported()) }
+// There may be a revision for each finding that's waiting to be scored, so only the first few are
+// followed. The last of those is given the latest figures, to stand for all the rest.
+fn coming_redeals(evidence: Evidence) -> List<Redeal> {
+  var redeals = List<Redeal>(), deal = evidence.score.deal
+  for at, revision in evidence.revisions.from(evidence.scored).first_items(most_revisions) {
+    figures = if at == most_revisions - 1 { evidence.figures() } else { revision.figures }
+    expected = Shape.reported(evidence.target, figures)
+    if expected == deal.expected { continue }
+    deal = deal.revised_to(expected)
+    redeals.push(Redeal { after: revision.turn - evidence.scored, deal })
+  }
+
+  redeals
 }
 
 // Bisects the money's path, up to where the claim would be settled anyway. Unless it has to be
@@ -258,7 +271,7 @@ fn Course.records_to_reach(self, goal: F64, most: Size, is_exact: Bool) -> Size 
   while enough - too_few > 1 {
     if not is_exact and enough - too_few <= enough / 1_000 { break }
     middle = too_few + (enough - too_few) / 2
-    if @money_after(middle) >= goal { enough = middle } else { too_few = middle }
+    if @reaches(goal, middle) { enough = middle } else { too_few = middle }
   }
 
   enough
@@ -276,27 +289,42 @@ fn records_to_settle_outright(score: Score, span: i128, mean: F64) -> Size {
   min(to_prove, to_sink).ceil().to_int_clamped(1, score.left)
 }
 
-// What the purses would hold after `count` more records, with ordinary luck.
-fn Course.money_after(self, count: Int) -> F64 {
+// Whether the purses would reach the goal within `count` more records, with ordinary luck.
+fn Course.reaches(self, goal: F64, count: Size) -> Bool {
   // As good records are taken out, the odds on the others improve. This is their average.
   taken = F64(count) / F64(@left)
   average_even = @rest.mean + (@rest.mean - @even) * (-taken).log1p() / taken
-  if average_even <= 0.0 { return F64.infinity() }
+  if average_even <= 0.0 { return true }
 
   payout = @rest.peak() / average_even
-  if @revision is some(next) and count > next.after {
-    growth = @grown(next.purses, count - next.after, payout) / total(@purses)
-    return @grown(@purses, next.after, payout) * growth
+  var purses = copy @purses, done: Size = 0, gain = 1.0
+  for at, redeal in @redeals {
+    if redeal.after >= count { break }
+    @grow(edit purses, redeal.after - done, payout)
+    done = redeal.after
+
+    // A score that has reached its goal stays there, whatever later bets would have lost.
+    if gain * total(purses) >= goal { return true }
+
+    // The first revision is dealt as if that were now, and the gain until then is kept apart.
+    if at == 0 {
+      gain = total(purses) / total(@purses)
+      purses = copy @purses
+    }
+
+    purses = dealt_again(purses, redeal.deal)
   }
 
-  @grown(@purses, count, payout)
+  @grow(edit purses, count - done, payout)
+  gain * total(purses) >= goal
 }
 
-// What these purses would hold after `count` records, if each win paid this much.
-fn Course.grown(self, purses: [Purse], count: Int, payout: F64) -> F64 {
+// Gives the purses what they would hold after `count` records, if each win paid this much.
+fn Course.grow(self, edit purses: List<Purse>, count: Int, payout: F64) {
   wins = F64(count) * @rest.mean / @rest.peak()
   losses = F64(count) - wins
-  purses.sum(purse => {
-    (purse.money.ln() + wins * purse.growth(payout).ln() + losses * purse.growth(0.0).ln()).exp()
-  })
+  for edit purse in purses {
+    purse.money =
+      (purse.money.ln() + wins * purse.growth(payout).ln() + losses * purse.growth(0.0).ln()).exp()
+  }
 }

@@ -215,11 +215,6 @@ pub fn Score.new(target: Target, risk: Risk) -> Score {
 
 pub fn Score.has_crossed(self) -> Bool { @value >= @goal }
 
-// What a revision to this shape would make of the first set of purses, if it would change them.
-pub fn Score.purses_revised_to(self, expected: Shape) -> List<Purse>? {
-  if expected == @deal.expected { none } else { dealt_again(@purses, @deal.revised_to(expected)) }
-}
-
 // Settles the bets on the next record, which has earned these points, and has those on file. If the
 // claim was revised just before that record was drawn, `revised` is the shape of its new figures.
 pub fn Score.add(edit self, points: i128, on_file: i128, revised: Shape? = none) {
@@ -297,14 +292,14 @@ fn opening_deal(target: Target) -> Deal {
   }
 }
 
-fn Deal.revised_to(self, expected: Shape) -> Deal {
+pub fn Deal.revised_to(self, expected: Shape) -> Deal {
   Deal { ..self, expected, revisions: @revisions + 1.0 }
 }
 
 // Each purse puts the same share of its money in a pot, which is dealt out as it would have been at
 // the start. The ladder's stakes never change. The purse after them follows the report, and stakes
 // nothing while that gives no reason to bet.
-fn dealt_again(purses: [Purse], deal: Deal) -> List<Purse> {
+pub fn dealt_again(purses: [Purse], deal: Deal) -> List<Purse> {
   claim identical(
     result,
     mixed(purses, purses_for(deal.expected, deal.even, deal.records), 0.75 / deal.revisions),

@@ -299,3 +299,34 @@ test "whatever revisions are waiting to be scored, one more vote hardly moves th
   revise_to(edit check, share(current, extra_votes: 1))
   expect (check.forecast().to_inspect - before).abs() <= before / 10 + 2
 }
+
+// The tally stays about 50.5% through this many revisions, 100 draws apart, and is then put right.
+fn forecast_if_corrected_behind(revisions: Size) -> Int {
+  var check = check_of(tally(505_000, 1_000_000), 1_000_000, 1)
+  for count in 1..=revisions {
+    _ = check.draw(100)
+    revise_to(edit check, tally(505_000 + count, 1_000_000))
+  }
+
+  _ = check.draw(100)
+  revise_to(edit check, tally(550_000, 1_000_000))
+  check.forecast().to_inspect
+}
+
+test "the forecast follows three waiting revisions, and gives the third the latest figures" {
+  [first, second, third, tenth] =
+    [0, 1, 2, 9].map(count => forecast_if_corrected_behind(count)) else panic("there are four")
+  expect 700 < first and first + 50 < second and second + 50 < third and third < 1_100
+  expect tenth == third
+}
+
+test "a wild revision doesn't add to the forecast, if the check should be over before its turn" {
+  var check = check_of(share(55), 1_000_000, 1)
+  before = check.forecast().to_inspect
+  for percent in [99, 55] {
+    _ = check.draw(1_000)
+    revise_to(edit check, share(percent))
+  }
+
+  expect check.forecast().to_inspect == before
+}
