@@ -1,4 +1,5 @@
 # Reviews
+Bugs 1, 2, 3, 5 and 6 have since been fixed, and the owner has decided that a revision takes no fresh seed, and never changes the bet on a drawn record. Bugs 4 and 7 are open.
 
 ## 2027-01-09, of f8eeee3
 I found four bugs: three in the advice and the forecast, and one in speed. I found no wrong score, standing, draw or discrepancy, and no panic.
