@@ -330,3 +330,25 @@ test "a wild revision doesn't add to the forecast, if the check should be over b
 
   expect check.forecast().to_inspect == before
 }
+
+// After 100 findings, each of four revisions waits behind 100 more draws.
+fn forecasts_as_revisions_wait(recorded: List<Int>?) -> List<Forecast> {
+  var check = check_of(Claim { ..tally(505_000, 1_000_000), recorded }, 1_000_000, 1)
+  inspect(edit check, 100, record => ballot(record, 500_100))
+  [520_000, 540_000, 530_000, 535_000].map(count => {
+    _ = check.draw(100)
+    revise_to(edit check, tally(count, 1_000_000))
+    check.forecast()
+  })
+}
+
+test "the forecast follows revisions that are waiting, after some findings are scored" {
+  forecasts = forecasts_as_revisions_wait(none)
+  expect forecasts.map(work => work.to_inspect) == [4_143, 1_134, 1_952, 1_460]
+  expect forecasts.map(work => work.to_draw) == [4_043, 934, 1_652, 1_060]
+}
+
+test "waiting revisions don't move a forecast that a list guides" {
+  forecasts = forecasts_as_revisions_wait(ada_has(500_100, 1_000_000).recorded)
+  expect forecasts.map(work => work.to_inspect) == [34_839, 34_839, 34_839, 34_839]
+}

@@ -135,3 +135,20 @@ test "a large value that's taken to be the only one still counts toward the aver
   inspect(edit check, 1, _ => 5_000_000)
   expect keep_going(check, _ => 100).size < 300
 }
+
+test "the forecast after one lost record, under each kind of guide" {
+  (recorded, with_spread, with_none) = each(
+    (none, 3_287, 22_111),
+    (some(List.filled(100_000, 505)), 3_795, 3_790),
+    (some(List.filled_by(100_000, record => grams(record))), 3_020, 3_014),
+  )
+
+  (spread, forecast) = each<(F64?, Int)>((6.0, with_spread), (none, with_none))
+  var check = check_of(Claim { ..fill(spread), threshold: 504, recorded }, 100_000, 1)
+  for _ in 0..200 {
+    inspect_next(edit check, record => if record == 77_367 { none } else { grams(record) })
+  }
+
+  expect check.drawn()[9] == 77_367
+  expect check.advice() == :keep_going and check.forecast().to_inspect == forecast
+}
