@@ -2,7 +2,8 @@
 
 import ./agreement { Agreement }
 import ./evidence { Evidence }
-import ./score { Deal, Purse, Score, dealt_again, total, trust_in_list }
+import ./forecast/course { Course }
+import ./score { ListBets, Score, total, trust_in_list }
 import ./shape { Sample, Shape }
 
 // The reported average is believed until the findings are this many standard errors from it.
@@ -14,9 +15,6 @@ const errors_to_give_up = 3.0
 
 // It takes this many mismatches in one direction to be that far from a list.
 const most_bad_luck = errors_to_give_up * errors_to_give_up
-
-// The forecast follows this many of the revisions that are waiting to be scored.
-const most_revisions = 3
 
 // What the records are taken to be like.
 data Outlook {
@@ -189,92 +187,28 @@ fn standard_error(evidence: Evidence, sample: Sample) -> F64 {
   (variance / sample.count * unseen_share).sqrt()
 }
 
-// How many more findings it would take if the records were like this.
+// How many more findings it would take if the records were like this. That's until the score
+// reaches its goal or the claim is settled outright, whichever comes first.
 fn records_needed_if(evidence: Evidence, outlook: Outlook) -> Size {
   require evidence.score.left >= 1
 
   claim 1 <= result <= evidence.score.left
 
   score = evidence.score
-  span = evidence.target.span()
-  whole = outlook.whole
-
-  // The unseen records have to make up the difference, as far as their bounds allow.
-  owed = (whole.mean - evidence.values.all.mean) * F64(evidence.scored) / F64(score.left)
-  rest = Shape { ..whole, mean: (whole.mean + owed).clamp(0.0, 1.0) }
-
-  var enough = records_to_settle_outright(score, span, rest.mean)
-  even = F64(score.slack) / F64(span * score.left)
-  if not (0.0 < even < rest.mean) { return enough }
-  redeals = coming_redeals(evidence)
-  plain = Course { purses: score.purses, left: score.left, even, rest, redeals }
-
-  // Each revision slows the search, so with several it stops early.
-  is_exact = redeals.size <= 1
-  bets = score.on_list else return plain.records_to_reach(score.goal, enough, is_exact)
+  rest = unseen_shape(evidence, outlook.whole)
+  outright = records_to_settle_outright(score, evidence.target.span(), rest.mean)
+  plain = Course.plain(evidence, rest) else return outright
+  bets = score.on_list else return plain.records_to_reach(score.goal, outright)
 
   // Either set of purses may take the score to its goal, while the other holds its ground.
-  to_gain = score.goal - score.value
-  if outlook.against_list is some(shape) {
-    on_list = Course {
-      purses: bets.purses,
-      left: score.left,
-      even: F64(bets.slack) / F64(2 * bets.par * score.left),
-      rest: shape,
-    }
-
-    enough = on_list.records_to_reach(
-      total(bets.purses) + to_gain / trust_in_list,
-      enough,
-      is_exact: false,
-    )
-  }
-
-  goal = total(score.purses) + to_gain / (1.0 - trust_in_list)
-  if enough > 1 and plain.reaches(goal, enough - 1) {
-    plain.records_to_reach(goal, enough, is_exact: false)
-  } else {
-    enough
-  }
+  by_list = records_by_list_bets(score, bets, outlook.against_list, outright)
+  records_by_plain_bets(score, plain, by_list)
 }
 
-// A set of purses, and the records that are left for it to bet on. `even` is the mean at which the
-// next bet is fair.
-type Course { purses: [Purse], left: Size, even: F64, rest: Shape, redeals: [Redeal] = [] }
-
-// A revision that the bets will follow after this many more records.
-type Redeal { after: Size, deal: Deal }
-
-// There may be a revision for each finding that's waiting to be scored, so only the first few are
-// followed. The last of those is given the latest figures, to stand for all the rest.
-fn coming_redeals(evidence: Evidence) -> List<Redeal> {
-  var redeals = List<Redeal>(), deal = evidence.score.deal
-  for at, revision in evidence.revisions.from(evidence.scored).first_items(most_revisions) {
-    figures = if at == most_revisions - 1 { evidence.figures() } else { revision.figures }
-    expected = Shape.reported(evidence.target, figures)
-    if expected == deal.expected { continue }
-    deal = deal.revised_to(expected)
-    redeals.push(Redeal { after: revision.turn - evidence.scored, deal })
-  }
-
-  redeals
-}
-
-// Bisects the money's path, up to where the claim would be settled anyway. Unless it has to be
-// exact, it stops within a thousandth, which halves the time that asking takes in a large count.
-fn Course.records_to_reach(self, goal: F64, most: Size, is_exact: Bool) -> Size {
-  require most >= 1
-
-  claim 1 <= result <= most
-
-  var too_few = 0, enough = most
-  while enough - too_few > 1 {
-    if not is_exact and enough - too_few <= enough / 1_000 { break }
-    middle = too_few + (enough - too_few) / 2
-    if @reaches(goal, middle) { enough = middle } else { too_few = middle }
-  }
-
-  enough
+// The unseen records have to make up the difference from the whole, as far as their bounds allow.
+fn unseen_shape(evidence: Evidence, whole: Shape) -> Shape {
+  owed = (whole.mean - evidence.values.all.mean) * F64(evidence.scored) / F64(evidence.score.left)
+  Shape { ..whole, mean: (whole.mean + owed).clamp(0.0, 1.0) }
 }
 
 fn records_to_settle_outright(score: Score, span: i128, mean: F64) -> Size {
@@ -289,42 +223,24 @@ fn records_to_settle_outright(score: Score, span: i128, mean: F64) -> Size {
   min(to_prove, to_sink).ceil().to_int_clamped(1, score.left)
 }
 
-// Whether the purses would reach the goal within `count` more records, with ordinary luck.
-fn Course.reaches(self, goal: F64, count: Size) -> Bool {
-  // As good records are taken out, the odds on the others improve. This is their average.
-  taken = F64(count) / F64(@left)
-  average_even = @rest.mean + (@rest.mean - @even) * (-taken).log1p() / taken
-  if average_even <= 0.0 { return true }
+// How soon the bets on a list would make up what the score lacks, if that's within `most` records.
+fn records_by_list_bets(score: Score, bets: ListBets, against_list: Shape?, most: Size) -> Size {
+  require most >= 1
 
-  payout = @rest.peak() / average_even
-  var purses = copy @purses, done: Size = 0, gain = 1.0
-  for at, redeal in @redeals {
-    if redeal.after >= count { break }
-    @grow(edit purses, redeal.after - done, payout)
-    done = redeal.after
+  claim 1 <= result <= most
 
-    // A score that has reached its goal stays there, whatever later bets would have lost.
-    if gain * total(purses) >= goal { return true }
-
-    // The first revision is dealt as if that were now, and the gain until then is kept apart.
-    if at == 0 {
-      gain = total(purses) / total(@purses)
-      purses = copy @purses
-    }
-
-    purses = dealt_again(purses, redeal.deal)
-  }
-
-  @grow(edit purses, count - done, payout)
-  gain * total(purses) >= goal
+  rest = against_list else return most
+  goal = total(bets.purses) + (score.goal - score.value) / trust_in_list
+  Course.on_list(bets, score.left, rest).records_to_reach(goal, most)
 }
 
-// Gives the purses what they would hold after `count` records, if each win paid this much.
-fn Course.grow(self, edit purses: List<Purse>, count: Int, payout: F64) {
-  wins = F64(count) * @rest.mean / @rest.peak()
-  losses = F64(count) - wins
-  for edit purse in purses {
-    purse.money =
-      (purse.money.ln() + wins * purse.growth(payout).ln() + losses * purse.growth(0.0).ln()).exp()
-  }
+// The same for the plain bets beside them. They're seldom the quicker, so one try usually saves a
+// search.
+fn records_by_plain_bets(score: Score, plain: Course, most: Size) -> Size {
+  require most >= 1
+
+  claim 1 <= result <= most
+
+  goal = total(score.purses) + (score.goal - score.value) / (1.0 - trust_in_list)
+  if most > 1 and plain.reaches(goal, most - 1) { plain.records_to_reach(goal, most) } else { most }
 }
