@@ -1,20 +1,15 @@
 // Forecasts how many more records a claim needs. Nothing here can confirm one.
+//
+// First the findings are read, beside the claim's list or else its report, for what the records are
+// like. Then the bets are played forward on such records. Each of those has a module in forecast/.
 
-import ./agreement { Agreement }
 import ./evidence { Evidence }
+import ./forecast/by_list
+import ./forecast/by_report
 import ./forecast/course { Course }
+import ./forecast/stance { Stance }
 import ./score { ListBets, Score, total, trust_in_list }
-import ./shape { Sample, Shape }
-
-// The reported average is believed until the findings are this many standard errors from it.
-const errors_to_doubt = 2.5
-
-// Sampling isn't given up while the findings are within this many of a figure that would justify
-// it.
-const errors_to_give_up = 3.0
-
-// It takes this many mismatches in one direction to be that far from a list.
-const most_bad_luck = errors_to_give_up * errors_to_give_up
+import ./shape { Shape }
 
 // What the records are taken to be like.
 data Outlook {
@@ -31,7 +26,7 @@ pub fn records_needed(evidence: Evidence) -> Size {
 
   claim 1 <= result <= evidence.score.left
 
-  records_needed_if(evidence, likely_outlook(evidence))
+  records_needed_if(evidence, outlook_from(evidence, :likely))
 }
 
 // Whether sampling would take at least this share of the records that haven't been inspected, even
@@ -45,146 +40,24 @@ pub fn is_better_counted(evidence: Evidence, count_cost: F64) -> Bool {
   }
 
   limit = count_cost * F64(evidence.target.records - evidence.inspected)
-  likely = likely_outlook(evidence)
+  likely = outlook_from(evidence, :likely)
   if not (F64(evidence.work_to_score(records_needed_if(evidence, likely))) >= limit) {
     return false
   }
 
-  hopeful = hopeful_outlook(evidence)
+  hopeful = outlook_from(evidence, :hopeful)
   hopeful == likely or F64(evidence.work_to_score(records_needed_if(evidence, hopeful))) >= limit
 }
 
-fn likely_outlook(evidence: Evidence) -> Outlook {
-  agreement = guiding_list(evidence) else return Outlook { whole: likely_shape(evidence) }
+// A list that's being bet on is the guide, for as long as it's any use. Otherwise the report is.
+fn outlook_from(evidence: Evidence, stance: Stance) -> Outlook {
+  agreement = by_list.guide(evidence)
+    else return Outlook { whole: by_report.whole_shape(evidence, stance) }
+
   Outlook {
-    whole: listed_shape(evidence, agreement, likely_error(agreement.errors.usual())),
-    against_list: shape_against_list(agreement.shares, likely_error(agreement.shares), 1.0),
+    whole: by_list.whole_shape(evidence, agreement, stance),
+    against_list: by_list.shape_against_list(agreement, stance),
   }
-}
-
-fn hopeful_outlook(evidence: Evidence) -> Outlook {
-  agreement = guiding_list(evidence) else return Outlook { whole: hopeful_shape(evidence) }
-  Outlook {
-    whole: listed_shape(evidence, agreement, hopeful_error(agreement.errors.usual())),
-    against_list: shape_against_list(
-      agreement.shares,
-      hopeful_error(agreement.shares),
-      most_bad_luck,
-    ),
-  }
-}
-
-// A list that's being bet on is the guide, in place of the report, until it's plainly wrong and its
-// errors vary more than the values themselves.
-fn guiding_list(evidence: Evidence) -> Agreement? {
-  agreement = try evidence.agreement
-  is_wrong = agreement.shares.sum_of_squares() > most_bad_luck
-
-  // Against one value on file, the errors vary just as much as the values, so comparing them would
-  // only compare their rounding.
-  if not is_wrong or agreement.on_file.usual().variance() == 0.0 { return agreement }
-  if agreement.errors.usual().variance() > evidence.values.usual().variance() {
-    none
-  } else {
-    agreement
-  }
-}
-
-// The list's average error in the unseen records. It's 0 until the findings contradict that.
-fn likely_error(errors: Sample) -> F64 {
-  noise = errors_to_doubt * noise_in(errors)
-  if errors.mean.abs() <= noise { 0.0 } else { errors.mean * (1.0 - (noise / errors.mean).powi(2)) }
-}
-
-fn hopeful_error(errors: Sample) -> F64 {
-  min(errors.mean + errors_to_give_up * noise_in(errors), 0.0)
-}
-
-// The standard error of the errors' mean. It's measured from 0, so that a lone mismatch is just one
-// standard error, however early it comes.
-fn noise_in(errors: Sample) -> F64 { errors.sum_of_squares().sqrt() / max(errors.count, 1.0) }
-
-// The list's shape, put right for the errors that were found, and for this one in each other
-// record.
-fn listed_shape(evidence: Evidence, agreement: Agreement, error: F64) -> Shape {
-  errors = agreement.errors.all.mean * F64(evidence.scored) + error * F64(evidence.score.left)
-  mean = (agreement.listed.mean + errors / F64(evidence.target.records)).clamp(0.0, 1.0)
-  Shape(mean, max(agreement.listed.variance(), evidence.values.usual().variance()))
-}
-
-// This many of the worst mismatches are put down to bad luck, and aren't expected to go on. Nor are
-// gains that `error` doesn't count on, or good news would look like a wide spread.
-fn shape_against_list(shares: Sample, error: F64, bad_luck: F64) -> Shape {
-  good_luck = max(shares.mean - error, 0.0) * shares.count
-  squares = (shares.sum_of_squares() - bad_luck - good_luck) / max(shares.count, 1.0)
-  Shape((1.0 + error) / 2.0, max(squares - error * error, 0.0) / 4.0)
-}
-
-// As near to the report as the findings allow. If it gave no spread, the values vary no more than
-// those that have been seen.
-fn hopeful_shape(evidence: Evidence) -> Shape {
-  sample = usual_values(evidence)
-  reach =
-    mean_if_rest_are_like(evidence, sample) + errors_to_give_up * standard_error(evidence, sample)
-  mean = min(evidence.reported().mean, reach)
-  if evidence.figures().spread is not none {
-    return Shape { ..pooled_shape(evidence, sample), mean }
-  }
-
-  // Whole numbers have to vary a little, if their mean isn't one.
-  span = F64(evidence.target.span())
-  fraction = (mean * span).floor_mod(1.0)
-  Shape(mean, max(sample.variance(), fraction * (1.0 - fraction) / span.powi(2)))
-}
-
-// A close margin is lost in the noise of a small sample, so going by the findings alone would make
-// the forecast swing wildly. It moves from the report toward them as they contradict it. With no
-// spread, nothing says that an unusual finding is rare, so they all count.
-fn likely_shape(evidence: Evidence) -> Shape {
-  reported = evidence.reported()
-  sample = if evidence.figures().spread is none {
-    evidence.values.all
-  } else {
-    usual_values(evidence)
-  }
-
-  seen = mean_if_rest_are_like(evidence, sample)
-  surprise = (reported.mean - seen).abs()
-  noise = errors_to_doubt * standard_error(evidence, sample)
-  trust = if surprise <= noise { 1.0 } else { (noise / surprise).powi(2) }
-  Shape { mean: seen + trust * (reported.mean - seen), width: pooled_shape(evidence, sample).width }
-}
-
-// The findings that the unseen records are taken to be like. Early findings can't show how rare a
-// value is, so a lone unusual one is taken to be the only one.
-fn usual_values(evidence: Evidence) -> Sample {
-  evidence.values.usual(evidence.figures().spread.map(_ => evidence.reported()))
-}
-
-// The mean of all the records. A finding that's left out of the sample is still one of them.
-fn mean_if_rest_are_like(evidence: Evidence, sample: Sample) -> F64 {
-  scored_share = F64(evidence.scored) / F64(evidence.target.records)
-  sample.mean + (evidence.values.all.mean - sample.mean) * scored_share
-}
-
-// The report counts for a few records, so that a few alike don't look like certainty. It counts for
-// fewer if its spread was only assumed.
-fn pooled_shape(evidence: Evidence, sample: Sample) -> Shape {
-  weight = if evidence.figures().spread is none { 2.0 } else { 10.0 }
-  sample.pooled_with(evidence.reported(), weight)
-}
-
-// How far the sample's mean is likely to be from that of all the records.
-fn standard_error(evidence: Evidence, sample: Sample) -> F64 {
-  if sample.count == 0.0 { return F64.infinity() }
-
-  // Findings understate the variance until a rare value has turned up, so the report has a say.
-  pooled = pooled_shape(evidence, sample)
-  var reported = evidence.reported()
-  if evidence.figures().spread is none { reported.width = pooled.width }
-  variance = max(pooled.variance(), reported.variance())
-  unseen_share = F64(evidence.score.left) / F64(evidence.target.records)
-  (variance / sample.count * unseen_share).sqrt()
 }
 
 // How many more findings it would take if the records were like this. That's until the score
