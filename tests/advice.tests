@@ -1,33 +1,28 @@
 import confident { Advice, Check, Claim, Plan }
-import ./samples { at_most_one_percent, check_of, fill, grams, inspect, race, vote }
-
-// Inspects records in fives for as long as that's advised, and returns the advice that ended it.
-fn follow(edit check: Check, value_of: fn(Int) -> Int) -> Advice {
-  while check.advice() is :keep_going { inspect(edit check, 5, value_of) }
-  check.advice()
-}
+import ./samples { at_most_one_percent, fill, grams, race, vote }
+import ./steps { check_of, follow, inspect, standing }
 
 test "a true result is confirmed from a small sample, despite runs of bad luck" {
   for seed in 0..40 {
     var check = check_of(race(57), 1_000_000, seed)
-    expect follow(edit check, record => vote(record, 57)) == :stop_confirmed
+    expect follow(edit check, 5, record => vote(record, 57)) == :stop_confirmed
     expect check.drawn().size < 3_000
   }
 }
 
 test "a true claim is still confirmed if the report overstated it" {
   var check = check_of(race(90), 1_000_000, each(0..5))
-  expect follow(edit check, record => vote(record, 60)) == :stop_confirmed
+  expect follow(edit check, 5, record => vote(record, 60)) == :stop_confirmed
 }
 
 test "a wrong winner soon leads to a full count, which refutes the claim" {
   var check = check_of(race(60), 5_000)
-  expect follow(edit check, record => vote(record, 40)) == :count_everything
+  expect follow(edit check, 5, record => vote(record, 40)) == :count_everything
   expect check.drawn().size < 500
 
   // A full count goes through the records as they're stored.
   for record in check.draw(check.undrawn()).sorted() { check.report(record, [vote(record, 40)]) }
-  expect check.advice() == :stop_unconfirmed and check.statuses()[0].standing == :refuted
+  expect check.advice() == :stop_unconfirmed and standing(check) == :refuted
 }
 
 test "a reported tie, loss or sliver of a lead is counted from the start" {
@@ -100,12 +95,12 @@ test "one claim that sampling won't settle is enough for a full count" {
 test "leaving out the spread doesn't force a full count" {
   var check = check_of(fill(none), 5_000)
   expect check.forecast().to_inspect > 2_500
-  expect follow(edit check, grams) == :stop_confirmed and check.drawn().size < 1_000
+  expect follow(edit check, 5, grams) == :stop_confirmed and check.drawn().size < 1_000
 }
 
 test "a claim that a small sample can refute isn't sent to a full count" {
   var check = check_of(at_most_one_percent(0.001), 5_000)
-  expect follow(edit check, record => Int(record % 2 == 0)) == :stop_unconfirmed
+  expect follow(edit check, 5, record => Int(record % 2 == 0)) == :stop_unconfirmed
   expect check.drawn().size < 200
 }
 

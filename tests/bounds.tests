@@ -1,7 +1,7 @@
 // Values that really are outside their claim's bounds.
 
 import confident { Check, Claim, Comparison, Forecast, Plan, Standing }
-import ./samples { check_of, inspect }
+import ./steps { check_of, inspect }
 
 const overcharge = Claim {
   name: "A",

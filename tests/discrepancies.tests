@@ -1,6 +1,7 @@
 // The findings that differ from what's on file.
 
 import confident { Check, Claim, Discrepancy, Plan }
+import ./steps { standing }
 
 fn entry(record: Int, name: Str, recorded: Int, found: Int?) -> Discrepancy {
   Discrepancy { record, name, recorded, found }
@@ -46,7 +47,7 @@ test "each mismatch is listed in draw order, though none is scored and one claim
   check.report(89, [90, 1, 0])
   expect check.report(906, [1_001, 0, 0]) fails :out_of_bounds(906, "A")
   expect check.report(422, [0, 1, 1]) fails :conflict(422)
-  expect check.statuses()[0].standing == :bounds_broken and check.awaited() == [906]
+  expect standing(check) == :bounds_broken and check.awaited() == [906]
   expect check.discrepancies() == [
     entry(166, "A", 166, none),
     entry(166, "C", 1, none),

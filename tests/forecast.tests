@@ -1,13 +1,13 @@
 import confident { Check, Claim, Comparison, Forecast, Plan, Standing }
-import ./samples { at_most_one_percent, check_of, fill, grams, inspect, race, vote }
+import ./samples { at_most_one_percent, fill, grams, race, vote }
+import ./steps { check_of, inspect, settle, standing }
 
 // The work that 60 checks take on average, as a share of what was forecast at the start.
 fn work_against_forecast(stated: Claim, records: Int, value_of: fn(Int) -> Int) -> F64 {
   var work = 0
   for seed in 0..60 {
     var check = check_of(stated, records, seed)
-    while check.statuses()[0].standing is :open { inspect(edit check, 1, value_of) }
-    work += check.drawn().size
+    work += settle(edit check, value_of)
   }
 
   F64(work) / 60.0 / F64(check_of(stated, records).forecast().to_inspect)

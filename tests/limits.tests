@@ -1,13 +1,15 @@
 // The package's known limits, with the answers that it gives at each.
 
 import confident { Advice, Check, Claim, Plan }
-import ./samples { ballot, check_of, fill, grams, inspect, keep_going, tally }
+import ./expectations { keep_going }
+import ./samples { ballot, fill, grams, tally }
+import ./steps { check_of, follow, inspect, settle, standing }
 
 test "with a generous bound, a false claim is sampled for thousands of records unless it has a spread" {
   (spread, findings) = each((none, 8_106), (some(6.0), 11))
   var check = check_of(Claim { ..fill(spread), high: 1_000_000 }, 20_000, 1)
-  while check.advice() is :keep_going { inspect(edit check, 1, record => grams(record) - 10) }
-  expect check.advice() == :count_everything and check.drawn().size == findings
+  expect follow(edit check, 1, record => grams(record) - 10) == :count_everything
+  expect check.drawn().size == findings
 }
 
 // 20,000 amounts, of which one in 1,000 is the rare one.
@@ -47,8 +49,7 @@ test "a rare, very good value can bring a needless full count" {
 
   var check = Check(Plan { records: 20_000, claims: [stated], risk: 0.05, seed: "1", count_cost })
   expect check.forecast().to_inspect == 2_690 and check.advice() == advice
-  while check.statuses()[0].standing is :open { inspect(edit check, 1, record => real[record]) }
-  expect check.statuses()[0].standing == :confirmed_by_score and check.drawn().size == 64
+  expect settle(edit check, record => real[record]) == 64 and standing(check) == :confirmed_by_score
 }
 
 test "a claim stays confirmed though its batch goes against it, until it's settled outright" {
@@ -60,6 +61,6 @@ test "a claim stays confirmed though its batch goes against it, until it's settl
   expect check.advice() == :stop_confirmed
 
   inspect(edit check, check.undrawn(), record => ballot(record, 47_000))
-  expect check.statuses()[0].standing == :refuted and check.statuses()[0].score == lucky.score
+  expect standing(check) == :refuted and check.statuses()[0].score == lucky.score
   expect check.advice() == :stop_unconfirmed
 }

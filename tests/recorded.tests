@@ -1,7 +1,8 @@
 // Claims that have a list of the values that are on file.
 
-import confident { Check, Claim, Comparison, Plan, PlanError, Standing }
-import ./samples { ada_has, ballot, check_of, inspect, invoice, invoices }
+import confident { Check, Claim, Comparison, Plan, PlanError }
+import ./samples { ada_has, ballot, invoice, invoices }
+import ./steps { check_of, inspect, settle, standing }
 
 test "a list needs a value for each record, within the claim's bounds" {
   recorded = each(
@@ -31,19 +32,11 @@ test "any other flaw in a plan comes before a bad list" {
   expect Check(Plan { ..plan, claims: [short, later] }) fails :bad_claim("later", :per)
 }
 
-fn standing(check: Check) -> Standing { check.statuses()[0].standing }
-
-// Samples until the claim is settled, whatever the advice, and returns how many records that took.
-fn sample(edit check: Check, value_of: fn(Int) -> Int) -> Int {
-  while standing(check) is :open { inspect(edit check, 1, value_of) }
-  check.drawn().size
-}
-
 test "findings that agree with the list take work that depends on the margin, and not the spread" {
   var ballots = check_of(ada_has(51_000, 100_000), 100_000, each(1..4))
   var amounts = check_of(invoices(), 50_000, 1)
-  expect 300 <= sample(edit ballots, record => ballot(record, 51_000)) <= 400
-  expect 300 <= sample(edit amounts, invoice) <= 400
+  expect 300 <= settle(edit ballots, record => ballot(record, 51_000)) <= 400
+  expect 300 <= settle(edit amounts, invoice) <= 400
   expect standing(ballots) == :confirmed_by_score and standing(amounts) == :confirmed_by_score
 }
 

@@ -1,20 +1,16 @@
 // The forecast and the advice for claims that have a list.
 
-import confident { Advice, Check, Claim }
-import ./samples { ada_has, ballot, check_of, inspect, invoice, invoices, keep_going, vote }
-
-// Inspects one record at a time for as long as that's advised, and returns the advice that ends it.
-fn follow(edit check: Check, value_of: fn(Int) -> Int) -> Advice {
-  while check.advice() is :keep_going { inspect(edit check, 1, value_of) }
-  check.advice()
-}
+import confident { Check, Claim }
+import ./expectations { keep_going }
+import ./samples { ada_has, ballot, invoice, invoices, no_faults_on_file, vote }
+import ./steps { check_of, follow, inspect }
 
 // The work that it takes to confirm a claim whose list is right.
 fn work_if_right(stated: Claim) -> Int {
   list = stated.recorded else panic("it has a list")
   var check = check_of(stated, list.size, 1)
   first = check.forecast().to_inspect
-  expect follow(edit check, record => list[record]) == :stop_confirmed
+  expect follow(edit check, 1, record => list[record]) == :stop_confirmed
   expect check.discrepancies().is_empty()
   expect 4 * (first - check.drawn().size).abs() <= check.drawn().size
   check.drawn().size
@@ -58,14 +54,14 @@ fn amounts(at_least: Int, reported: F64, recorded: List<Int>) -> Claim {
 test "one huge amount on file doesn't slow a check down" {
   stated = amounts(90, 110.0, [1_000_000] + List.filled(99_999, 100))
   var plain = without_list(stated, 100_000)
-  expect follow(edit plain, _ => 100) == :stop_confirmed and plain.drawn().size == 66
+  expect follow(edit plain, 1, _ => 100) == :stop_confirmed and plain.drawn().size == 66
   expect work_if_right(stated) <= 66
 }
 
 test "a right list of values that never vary costs nothing" {
   stated = amounts(99, 100.0, List.filled(100_000, 100))
   var plain = without_list(Claim { ..stated, spread: 0.0 }, 100_000)
-  expect follow(edit plain, _ => 100) == :stop_confirmed
+  expect follow(edit plain, 1, _ => 100) == :stop_confirmed
   expect work_if_right(Claim { ..stated, spread: 0.0 }) <= plain.drawn().size
 }
 
@@ -78,7 +74,7 @@ test "a first ballot that's lost adds to the forecast, but doesn't call for a fu
   expect first < count
   check.report_missing(first)
   expect before < check.forecast().to_inspect < most
-  expect follow(edit check, record => ballot(record, count)) == :stop_confirmed
+  expect follow(edit check, 1, record => ballot(record, count)) == :stop_confirmed
   expect check.drawn().size <= most
 }
 
@@ -95,7 +91,7 @@ test "mismatches that favor the claim don't add to the forecast" {
 
 test "a list that hides a wrong winner soon leads to a full count" {
   var check = check_of(ada_has(51_000, 100_000), 100_000, each(1..=5))
-  expect follow(edit check, record => ballot(record, 48_000)) == :count_everything
+  expect follow(edit check, 1, record => ballot(record, 48_000)) == :count_everything
   expect check.drawn().size < 1_500 and check.forecast().to_inspect > 50_000
 }
 
@@ -104,29 +100,15 @@ test "a list whose numbering was lost gives way to the report" {
   first = check.forecast().to_inspect
   inspect(edit check, 100, record => vote(record, 55))
   expect 3 * first < check.forecast().to_inspect < 3_000
-  expect follow(edit check, record => vote(record, 55)) == :stop_confirmed
+  expect follow(edit check, 1, record => vote(record, 55)) == :stop_confirmed
 }
 
 test "a list that's only noise doesn't delay the full count of a false claim" {
   stated = amounts(490, 495.0, List.filled_by(100_000, record => invoice(record)))
   var check = check_of(stated, 100_000, 1), plain = without_list(stated, 100_000)
-  expect follow(edit check, record => 475 + record % 21) == :count_everything
-  expect follow(edit plain, record => 475 + record % 21) == :count_everything
+  expect follow(edit check, 1, record => 475 + record % 21) == :count_everything
+  expect follow(edit plain, 1, record => 475 + record % 21) == :count_everything
   expect check.drawn().size <= plain.drawn().size
-}
-
-// The claim that at most this many in 1,000 records are faulty, with none on file as faulty.
-fn no_faults_on_file(at_most: Int, reported: F64, records: Size) -> Claim {
-  Claim {
-    name: "",
-    low: 0,
-    high: 1,
-    average: :at_most,
-    threshold: at_most,
-    per: 1_000,
-    reported,
-    recorded: List.filled(records, 0),
-  }
 }
 
 fn is_within_double(a: Int, b: Int) -> Bool { a < 2 * b and b < 2 * a }

@@ -1,7 +1,8 @@
 // Revising a claim's figures during a check.
 
 import confident { Check, Claim, Forecast, Plan, RevisionError }
-import ./samples { ada_has, ballot, check_of, fill, grams, inspect, revise_to, tally }
+import ./samples { ada_has, ballot, fill, grams, tally }
+import ./steps { check_of, follow, inspect, revise_to, standing }
 
 fn is_alike(a: Check, b: Check) -> Bool {
   a.statuses() == b.statuses() and a.forecast() == b.forecast() and a.advice() == b.advice()
@@ -11,7 +12,7 @@ fn is_alike(a: Check, b: Check) -> Bool {
 // way. It returns how many records that took in all.
 fn finish_alike(take a: Check, take b: Check, value_of: fn(Int) -> Int) -> Int {
   expect is_alike(a, b)
-  while a.statuses()[0].standing is :open {
+  while standing(a) is :open {
     inspect(edit a, 1, value_of)
     inspect(edit b, 1, value_of)
     expect is_alike(a, b)
@@ -69,7 +70,7 @@ test "the figures that a claim already has change nothing" {
 test "a settled claim can be revised, and stays as it is" {
   var confirmed = ada_leads(854)
   revise_to(edit confirmed, tally(4_500, 10_000))
-  expect confirmed.statuses()[0].standing == :confirmed_by_score
+  expect standing(confirmed) == :confirmed_by_score
   expect (confirmed.statuses()[0].score - 20.32).abs() < 0.005
   expect confirmed.forecast().to_inspect == 0 and confirmed.advice() == :stop_confirmed
   inspect(edit confirmed, 10, _ => -1)
@@ -78,7 +79,7 @@ test "a settled claim can be revised, and stays as it is" {
   var broken = ada_leads(0)
   broken.report_verified(broken.draw(1)[0], [2])
   revise_to(edit broken, tally(6_000, 10_000))
-  expect broken.statuses()[0].standing == :bounds_broken
+  expect standing(broken) == :bounds_broken
 }
 
 test "a bad revision is refused, and changes nothing" {
@@ -134,7 +135,7 @@ test "a revision keeps the score so far, and the bets then follow it" {
   inspect(edit check, 50, record => ballot(record, real))
   var unrevised = copy check
   revise_to(edit check, tally(real, 1_000_000))
-  expect check.statuses() == unrevised.statuses() and check.statuses()[0].standing == :open
+  expect check.statuses() == unrevised.statuses() and standing(check) == :open
 
   // A bigger lead calls for a bolder bet, which wins more.
   inspect(edit check, 1, _ => 1)
@@ -213,8 +214,8 @@ test "a list that supports its claim still guides the forecast and the advice" {
   before = check.forecast().to_inspect
   revise_to(edit check, tally(each(4_000, 5_000, 9_000), 10_000))
   expect (check.forecast().to_inspect - before).abs() <= 5
-  while check.advice() is :keep_going { inspect(edit check, 1, record => ballot(record, 5_100)) }
-  expect check.advice() == :stop_confirmed and 340 <= check.drawn().size <= 360
+  expect follow(edit check, 1, record => ballot(record, 5_100)) == :stop_confirmed
+  expect 340 <= check.drawn().size <= 360
 }
 
 test "a revision that's undone changes nothing, even if an earlier one isn't scored yet" {

@@ -1,11 +1,13 @@
 // The forecast and the advice after a finding that's unlike the others.
 
 import confident { Advice, Check, Claim, Plan }
-import ./samples { check_of, fill, grams, inspect, inspect_next, keep_going, loose_fill }
+import ./expectations { keep_going }
+import ./samples { ballot_or_blank, fill, grams, loose_fill }
+import ./steps { check_of, inspect }
 
 test "an early vote for the winner doesn't call for a full count" {
   check = check_of(Claim.outnumbers("Ada", 300, 100, 100_000), 100_000, 13)
-  forecasts = keep_going(check, record => Int(record < 300) - Int(300 <= record < 400))
+  forecasts = keep_going(check, record => ballot_or_blank(record, 300, 100))
   expect 1_500 <= forecasts[14] <= 12_000 and forecasts.size == 2_922
 }
 
@@ -84,7 +86,7 @@ test "whatever one packet holds, it doesn't put off the full count of a false cl
   var check = check_of(Claim { ..loose_fill(6.0), recorded: odd.list(filed) }, packets, odd.seed)
   record = odd.record()
   while check.advice() is :keep_going {
-    inspect_next(edit check, drawn => {
+    inspect(edit check, 1, drawn => {
       if drawn == record { odd.weight.map(weight => Int(weight)) } else { some(grams(drawn) - 10) }
     })
   }
@@ -123,7 +125,7 @@ test "two early lost packets are put down to bad luck, but a third is believed" 
   var check = check_of(Claim { ..fill(each(some(6.0), none)), threshold: 504 }, 100_000, 1)
   inspect(edit check, 10, grams)
   for advice in [Advice.keep_going, :keep_going, :count_everything] {
-    inspect_next(edit check, _ => none)
+    inspect(edit check, 1, _ => none)
     expect check.advice() == advice
   }
 }
@@ -145,10 +147,7 @@ test "the forecast after one lost record, under each kind of guide" {
 
   (spread, forecast) = each<(F64?, Int)>((6.0, with_spread), (none, with_none))
   var check = check_of(Claim { ..fill(spread), threshold: 504, recorded }, 100_000, 1)
-  for _ in 0..200 {
-    inspect_next(edit check, record => if record == 77_367 { none } else { grams(record) })
-  }
-
+  inspect(edit check, 200, record => if record == 77_367 { none } else { grams(record) })
   expect check.drawn()[9] == 77_367
   expect check.advice() == :keep_going and check.forecast().to_inspect == forecast
 }

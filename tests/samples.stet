@@ -1,10 +1,6 @@
-// Made-up records and plans that several tests use.
+// Made-up records, and claims about them, for the tests here and the scripts in test/.
 
-import confident { Check, Claim, Plan }
-
-pub fn check_of(stated: Claim, records: Int, seed: Int = 0) -> Check {
-  Check(Plan { records, claims: [stated], risk: 0.05, seed: "{seed}" })
-}
+import confident { Claim }
 
 // A race between two options, in which the first was reported to get this percentage.
 pub fn race(percent: Int) -> Claim { Claim.outnumbers("race", percent, 100 - percent, 100) }
@@ -19,10 +15,20 @@ pub fn ballot(record: Int, count: Int) -> Int {
   if record < count { 1 } else { -1 }
 }
 
-// The claim that Ada outnumbers Bo, from a tally and a list that both give her `count`.
+// The claim that Ada outnumbers Bo, from a tally that gives her `count` and him the rest.
+pub fn tally(count: Int, out_of: Int) -> Claim {
+  Claim.outnumbers("Ada", count, out_of - count, out_of)
+}
+
+// The same, with a list that agrees with the tally.
 pub fn ada_has(count: Int, out_of: Size) -> Claim {
   recorded = List.filled_by(out_of, record => ballot(record, count))
-  Claim.outnumbers("Ada", count, out_of - count, out_of, recorded)
+  Claim { ..tally(count, out_of), recorded }
+}
+
+// The value of a ballot, if the first are for Ada, the next are for Bo, and the rest are blank.
+pub fn ballot_or_blank(record: Int, ada: Int, bo: Int) -> Int {
+  if record < ada + bo { ballot(record, ada) } else { 0 }
 }
 
 pub fn invoice(record: Int) -> Int { record % 1_001 }
@@ -63,37 +69,16 @@ pub fn loose_fill(spread: F64?) -> Claim { Claim { ..fill(spread), high: 10_000 
 
 pub fn grams(record: Int) -> Int { 495 + record % 21 }
 
-pub fn inspect(edit check: Check, count: Size, value_of: fn(Int) -> Int) {
-  for record in check.draw(count) { check.report(record, [value_of(record)]) }
-}
-
-// Inspects one more record, whose value is none if it's lost.
-pub fn inspect_next(edit check: Check, value_of: fn(Int) -> Int?) {
-  record = check.draw(1)[0]
-  match value_of(record) {
-    some(value) => check.report(record, [value])
-    none => check.report_missing(record)
+// The claim that at most this many in 1,000 records are faulty, with none on file as faulty.
+pub fn no_faults_on_file(at_most: Int, reported: F64, records: Size) -> Claim {
+  Claim {
+    name: "",
+    low: 0,
+    high: 1,
+    average: :at_most,
+    threshold: at_most,
+    per: 1_000,
+    reported,
+    recorded: List.filled(records, 0),
   }
-}
-
-// Expects the advice to be to keep going until the claim's score confirms it. It returns the
-// forecast before each finding, so there's one for each record that this took.
-pub fn keep_going(take check: Check, value_of: fn(Int) -> Int?) -> List<Int> {
-  var forecasts = List<Int>()
-  while check.advice() is :keep_going {
-    forecasts.push(check.forecast().to_inspect)
-    inspect_next(edit check, value_of)
-  }
-
-  expect check.advice() == :stop_confirmed and check.statuses()[0].standing == :confirmed_by_score
-  forecasts
-}
-
-// The claim that Ada outnumbers Bo, from a tally that gives her `count`, with no list.
-pub fn tally(count: Int, out_of: Int) -> Claim {
-  Claim.outnumbers("Ada", count, out_of - count, out_of)
-}
-
-pub fn revise_to(edit check: Check, corrected: Claim, at: Int = 0) {
-  check.revise(at, corrected.reported, corrected.spread)
 }
