@@ -229,3 +229,11 @@ These hold for every plan, finding, revision and order of calls. `stet prove` ch
 - Which error a refusal gives and what its text says, and the average and spread that `Claim.outnumbers` works out.
 
 No rule is left to a check at run time, apart from refusing a bad plan, finding or revision.
+
+## For the next programmer
+The tests are in three places:
+- Each module's own tests are beside it, in a .tests file of the same name.
+- **tests/** has quick tests that use the package as a caller would, with a file for each subject. `stet test` runs these and the modules' own.
+- **test/** has scripts, which are programs that try thousands of seeds or millions of records. They only run with `stet test --scripts`.
+
+Both folders take their made-up records from tests/samples.stet, and their steps from tests/steps.stet.

@@ -13,13 +13,13 @@ test "with a generous bound, a false claim is sampled for thousands of records u
 }
 
 // 20,000 amounts, of which one in 1,000 is the rare one.
-fn amounts(usual: Int, rare: Int) -> List<Int> {
+fn with_rare(usual: Int, rare: Int) -> List<Int> {
   List.filled_by(20_000, record => if record % 1_000 == 0 { rare } else { usual })
 }
 
 test "even with a right list, rare large values add a great deal of work" {
   (usual, rare, first, work) = each((200, 200, 13, 13), (100, 100_100, 5_942, 5_937))
-  real = amounts(usual, rare)
+  real = with_rare(usual, rare)
   stated = Claim {
     name: "",
     low: 0,
@@ -36,7 +36,7 @@ test "even with a right list, rare large values add a great deal of work" {
 
 test "a rare, very good value can bring a needless full count" {
   (count_cost, advice) = each((0.5, Advice.keep_going), (0.1, Advice.count_everything))
-  real = amounts(100, 100_000)
+  real = with_rare(100, 100_000)
   stated = Claim {
     name: "",
     low: 0,

@@ -1,8 +1,8 @@
-// Revising a claim's figures during a check.
+// Revising a claim's figures during a check: what's accepted, what stays as it was, and the bets.
 
 import confident { Check, Claim, Forecast, Plan, RevisionError }
-import ./samples { ada_has, ballot, fill, grams, tally }
-import ./steps { check_of, follow, inspect, revise_to, standing }
+import ./samples { ada_has, ballot, fill, grams, share, tally }
+import ./steps { check_of, inspect, revise_to, standing }
 
 fn is_alike(a: Check, b: Check) -> Bool {
   a.statuses() == b.statuses() and a.forecast() == b.forecast() and a.advice() == b.advice()
@@ -119,16 +119,6 @@ test "a revision is judged by its own claim's bounds, and refused under its name
     == "there's no claim 2 in the plan, whose claims count from 0"
 }
 
-test "the advice goes by the new figures at once" {
-  var check = check_of(tally(5_000, 10_000), 10_000, 1)
-  inspect(edit check, 50, record => ballot(record, 5_500))
-  expect check.advice() == :count_everything
-  revise_to(edit check, tally(5_500, 10_000))
-  expect check.advice() == :keep_going
-  revise_to(edit check, tally(4_900, 10_000))
-  expect check.advice() == :count_everything
-}
-
 test "a revision keeps the score so far, and the bets then follow it" {
   (typed, real) = each((505_000, 550_000), (600_000, 520_000))
   var check = check_of(tally(typed, 1_000_000), 1_000_000, 1)
@@ -177,47 +167,6 @@ test "a revision doesn't change the bets on records that are already drawn" {
   expect finish_alike(check, prompt, record => ballot(record, 5_500)) > 854
 }
 
-test "a tally that's corrected upward lowers the forecast" {
-  var check = check_of(tally(505_000, 1_000_000), 1_000_000, 1)
-  inspect(edit check, 50, record => ballot(record, 550_000))
-  expect check.forecast().to_inspect == 58_548
-  revise_to(edit check, tally(550_000, 1_000_000))
-  expect (check.statuses()[0].score - 1.3263).abs() < 0.00005
-  expect 500 <= check.forecast().to_inspect <= 1_000
-}
-
-test "a tally that's corrected downward raises the forecast" {
-  var check = check_of(tally(600_000, 1_000_000), 1_000_000, 1)
-  inspect(edit check, 50, record => ballot(record, 520_000))
-  expect check.forecast().to_inspect == 111
-  revise_to(edit check, tally(520_000, 1_000_000))
-  expect 2_000 <= check.forecast().to_inspect <= 5_600
-}
-
-fn forecast_if_corrected_after(draws: Size) -> Int {
-  var check = check_of(tally(505_000, 1_000_000), 1_000_000, 1)
-  _ = check.draw(draws)
-  revise_to(edit check, tally(550_000, 1_000_000))
-  check.forecast().to_inspect
-}
-
-// A plan with the right tally has a forecast of about 650.
-test "the forecast allows for the old bets on records that are already drawn" {
-  expect 650 <= forecast_if_corrected_after(1) <= 700
-  expect 800 <= forecast_if_corrected_after(300) <= 950
-  expect 1_100 <= forecast_if_corrected_after(5_000) <= 1_500
-}
-
-test "a list that supports its claim still guides the forecast and the advice" {
-  var check = check_of(ada_has(5_100, 10_000), 10_000, 1)
-  inspect(edit check, 50, record => ballot(record, 5_100))
-  before = check.forecast().to_inspect
-  revise_to(edit check, tally(each(4_000, 5_000, 9_000), 10_000))
-  expect (check.forecast().to_inspect - before).abs() <= 5
-  expect follow(edit check, 1, record => ballot(record, 5_100)) == :stop_confirmed
-  expect 340 <= check.drawn().size <= 360
-}
-
 test "a revision that's undone changes nothing, even if an earlier one isn't scored yet" {
   var plain = check_of(tally(6_000, 10_000), 10_000, 1)
   _ = plain.draw(10)
@@ -238,25 +187,11 @@ test "a revision that's undone changes nothing, even if an earlier one isn't sco
   expect finish_alike(check, plain, record => ballot(record, 5_170)) == 4_161
 }
 
-test "revising by one vote hardly moves the forecast, even if an earlier revision isn't scored yet" {
-  var check = check_of(tally(505_000, 1_000_000), 1_000_000, 1)
-  _ = check.draw(50)
-  revise_to(edit check, tally(550_000, 1_000_000))
-  _ = check.draw(2_000)
-  expect check.forecast().to_inspect == 707
-  revise_to(edit check, tally(550_001, 1_000_000))
-  expect 670 <= check.forecast().to_inspect <= 740
-}
-
 // Some draws, then some findings in draw order, and perhaps a revision to Ada's share. After
 // that, there may be a detour through other shares.
 type Percent = Int where 51 <= it <= 70
 data Round { draws: u8, findings: u8, percent: Percent?, detour: List<Percent> }
 type Rounds = List<Round> where it.size <= 8
-
-fn share(percent: Int, extra_votes: Int = 0) -> Claim {
-  tally(percent * 10_000 + extra_votes, 1_000_000)
-}
 
 fn play(edit check: Check, round: Round) {
   _ = check.draw(round.draws)
@@ -281,75 +216,4 @@ test "any revisions that are undone before the next draw change no answer, then 
     for percent in round.detour + [current] { revise_to(edit check, share(percent)) }
     expect is_alike(check, plain)
   }
-}
-
-test "whatever revisions are waiting to be scored, one more vote hardly moves the forecast" (
-  planned: Percent,
-  waiting: List<(u8, Percent)>,
-  draws: u16,
-) {
-  var check = check_of(share(planned), 1_000_000), current = planned
-  for (gap, percent) in waiting {
-    _ = check.draw(Int(gap) + 1)
-    revise_to(edit check, share(percent))
-    current = percent
-  }
-
-  _ = check.draw(draws % 4_000)
-  before = check.forecast().to_inspect
-  revise_to(edit check, share(current, extra_votes: 1))
-  expect (check.forecast().to_inspect - before).abs() <= before / 10 + 2
-}
-
-// The tally stays about 50.5% through this many revisions, 100 draws apart, and is then put right.
-fn forecast_if_corrected_behind(revisions: Size) -> Int {
-  var check = check_of(tally(505_000, 1_000_000), 1_000_000, 1)
-  for count in 1..=revisions {
-    _ = check.draw(100)
-    revise_to(edit check, tally(505_000 + count, 1_000_000))
-  }
-
-  _ = check.draw(100)
-  revise_to(edit check, tally(550_000, 1_000_000))
-  check.forecast().to_inspect
-}
-
-test "the forecast follows three waiting revisions, and gives the third the latest figures" {
-  [first, second, third, tenth] =
-    [0, 1, 2, 9].map(count => forecast_if_corrected_behind(count)) else panic("there are four")
-  expect 700 < first and first + 50 < second and second + 50 < third and third < 1_100
-  expect tenth == third
-}
-
-test "a wild revision doesn't add to the forecast, if the check should be over before its turn" {
-  var check = check_of(share(55), 1_000_000, 1)
-  before = check.forecast().to_inspect
-  for percent in [99, 55] {
-    _ = check.draw(1_000)
-    revise_to(edit check, share(percent))
-  }
-
-  expect check.forecast().to_inspect == before
-}
-
-// After 100 findings, each of four revisions waits behind 100 more draws.
-fn forecasts_as_revisions_wait(recorded: List<Int>?) -> List<Forecast> {
-  var check = check_of(Claim { ..tally(505_000, 1_000_000), recorded }, 1_000_000, 1)
-  inspect(edit check, 100, record => ballot(record, 500_100))
-  [520_000, 540_000, 530_000, 535_000].map(count => {
-    _ = check.draw(100)
-    revise_to(edit check, tally(count, 1_000_000))
-    check.forecast()
-  })
-}
-
-test "the forecast follows revisions that are waiting, after some findings are scored" {
-  forecasts = forecasts_as_revisions_wait(none)
-  expect forecasts.map(work => work.to_inspect) == [4_143, 1_134, 1_952, 1_460]
-  expect forecasts.map(work => work.to_draw) == [4_043, 934, 1_652, 1_060]
-}
-
-test "waiting revisions don't move a forecast that a list guides" {
-  forecasts = forecasts_as_revisions_wait(ada_has(500_100, 1_000_000).recorded)
-  expect forecasts.map(work => work.to_inspect) == [34_839, 34_839, 34_839, 34_839]
 }

@@ -26,6 +26,11 @@ pub fn ada_has(count: Int, out_of: Size) -> Claim {
   Claim { ..tally(count, out_of), recorded }
 }
 
+// A tally of a million that gives Ada this percentage.
+pub fn share(percent: Int, extra_votes: Int = 0) -> Claim {
+  tally(percent * 10_000 + extra_votes, 1_000_000)
+}
+
 // The value of a ballot, if the first are for Ada, the next are for Bo, and the rest are blank.
 pub fn ballot_or_blank(record: Int, ada: Int, bo: Int) -> Int {
   if record < ada + bo { ballot(record, ada) } else { 0 }
@@ -80,5 +85,18 @@ pub fn no_faults_on_file(at_most: Int, reported: F64, records: Size) -> Claim {
     per: 1_000,
     reported,
     recorded: List.filled(records, 0),
+  }
+}
+
+// The claim that amounts of up to a million average at least so much, with a list.
+pub fn amounts(at_least: Int, reported: F64, recorded: List<Int>) -> Claim {
+  Claim {
+    name: "",
+    low: 0,
+    high: 1_000_000,
+    average: :at_least,
+    threshold: at_least,
+    reported,
+    recorded,
   }
 }

@@ -34,3 +34,8 @@ pub fn settle(edit check: Check, value_of: fn(Int) -> Int?) -> Int {
 pub fn revise_to(edit check: Check, corrected: Claim, at: Int = 0) {
   check.revise(at, corrected.reported, corrected.spread)
 }
+
+// A check of the claim with its list taken away.
+pub fn without_list(stated: Claim, records: Int) -> Check {
+  check_of(Claim { ..stated, recorded: none }, records, 1)
+}
