@@ -9,7 +9,8 @@ must not panic
 import ./claims { Figures, Target }
 import ./deck { Deck }
 import ./discrepancy { due, entries_at, is_noted }
-import ./evidence { Evidence, Finding, records_awaited, revised_alike }
+import ./evidence { Evidence, revised_alike }
+import ./findings { Finding, awaited_alike, records_awaited }
 import ./forecast { is_better_counted, records_needed }
 import ./score { Risk }
 
@@ -135,7 +136,7 @@ pub type Check {
   claim @evidence.size == @plan.claims.size and @evidence.size >= 1
   claim every at, one in @evidence { identical(one.target.stated, @plan.claims[at]) }
   claim every one in @evidence {
-    one.target.records == @deck.size and one.findings.size == @deck.drawn.size
+    one.target.records == @deck.size and one.findings.by_turn.size == @deck.drawn.size
   }
   claim every one in @evidence { one.drawn == @deck.drawn }
   claim every one in @evidence { identical(one.score.goal, 1.0 / @risk) }
@@ -150,12 +151,13 @@ pub type Check {
   // No call takes back a draw or replaces a finding, which would give a false claim a second
   // chance.
   claim every method {
-    (old @deck.drawn).is_prefix_of(@deck.drawn)
-      and every at, one in old @evidence { keeps(one.findings, @evidence[at].findings) }
+    (old @deck.drawn).is_prefix_of(@deck.drawn) and every at, one in old @evidence {
+      keeps(one.findings.by_turn, @evidence[at].findings.by_turn)
+    }
   }
   // No claim is confirmed while the check holds a value that's outside its bounds.
   claim every one in @evidence {
-    every finding in one.findings {
+    every finding in one.findings.by_turn {
       if finding is :value(value) and one.standing().is_confirmed() {
         one.target.stated.low <= value <= one.target.stated.high
       }
@@ -163,15 +165,15 @@ pub type Check {
   }
   // A record's finding comes back for all of the claims at once.
   claim every one in @evidence {
-    every turn, finding in one.findings {
-      (finding is :awaited) == (@evidence[0].findings[turn] is :awaited)
+    every turn, finding in one.findings.by_turn {
+      (finding is :awaited) == (@evidence[0].findings.by_turn[turn] is :awaited)
     }
   }
   // Each turn with a discrepancy is noted, and none is noted twice.
   claim every one in @evidence { is_noted(one, @mismatched) }
   claim every turn in @mismatched {
     0 <= turn < @deck.drawn.size
-      and @evidence[0].findings[turn] is not :awaited
+      and @evidence[0].findings.by_turn[turn] is not :awaited
       and @mismatched.count_of(turn) == 1
   }
 
@@ -231,8 +233,10 @@ pub fn Check.draw(edit self, count: Size) -> List<Int> {
   claim every at, one in old @evidence {
     identical(@evidence[at].target, one.target)
       and identical(@evidence[at].score, one.score)
-      and one.findings.is_prefix_of(@evidence[at].findings)
-      and every finding in @evidence[at].findings[one.findings.size..] { finding is :awaited }
+      and one.findings.by_turn.is_prefix_of(@evidence[at].findings.by_turn)
+      and every finding in @evidence[at].findings.by_turn[one.findings.by_turn.size..] {
+        finding is :awaited
+      }
   }
 
   var batch = List<Int>()
@@ -325,7 +329,7 @@ fn Check.accept(edit self, record: Int, findings: [Finding]) fails FindingError 
   }
 
   turn = @deck.turn_of(record) else fail :not_drawn(record)
-  if @evidence.all(one => one.findings[turn] is :awaited) {
+  if @evidence.all(one => one.findings.by_turn[turn] is :awaited) {
     add_to_each(edit @evidence, turn, findings, @deck.drawn)
     if not entries_at(@evidence, turn, record).is_empty() { @mismatched.push(turn) }
     return
@@ -333,7 +337,7 @@ fn Check.accept(edit self, record: Int, findings: [Finding]) fails FindingError 
 
   // If a finding could be replaced, someone could look again at just the ones that they disliked.
   for at, one in @evidence {
-    if one.findings[turn] != findings[at] { fail :conflict(record) }
+    if one.findings.by_turn[turn] != findings[at] { fail :conflict(record) }
   }
 }
 
@@ -341,8 +345,8 @@ fn add_to_each(edit all: List<Evidence>, turn: Int, findings: [Finding], drawn: 
   proved require findings.size == all.size
   proved require every one in all { one.drawn == drawn }
   proved require every at, one in all {
-    0 <= turn < one.findings.size
-      and one.findings[turn] is :awaited
+    0 <= turn < one.findings.by_turn.size
+      and one.findings.by_turn[turn] is :awaited
       and findings[at] is not :awaited
   }
 
@@ -352,7 +356,7 @@ fn add_to_each(edit all: List<Evidence>, turn: Int, findings: [Finding], drawn: 
       and identical(all[at].score.goal, one.score.goal)
       and keeps_figures(one, all[at])
       and all[at].drawn == drawn
-      and all[at].findings == one.findings.with_item_at(turn, findings[at])
+      and all[at].findings.by_turn == one.findings.by_turn.with_item_at(turn, findings[at])
   }
 
   for at, edit one in all { one.add(turn, findings[at], drawn) }
@@ -375,7 +379,7 @@ pub fn Check.revise(edit self, at: Int, reported: F64, spread: F64? = none) fail
   // Nothing that's been drawn, found or concluded changes, and nor does any other claim.
   claim identical(@deck, old @deck) and @evidence.size == old @evidence.size
   claim every place, before in old @evidence {
-    @evidence[place].findings == before.findings
+    @evidence[place].findings.by_turn == before.findings.by_turn
       and (place == at or identical(@evidence[place], before))
   }
 
@@ -406,11 +410,11 @@ pub fn Check.undrawn(self) -> Size { @deck.size - @deck.drawn.size }
 // The records that have been drawn but not reported, in draw order.
 pub fn Check.awaited(self) -> List<Int> {
   claim terminates
-  claim every one in @evidence { result == records_awaited(@drawn(), one.findings) }
+  claim every one in @evidence { result == records_awaited(@drawn(), one.findings.by_turn) }
 
-  records = @evidence[0].awaited_among(@drawn())
-  prove every one in @evidence { records == records_awaited(@drawn(), one.findings) } by {
-    awaited_alike(@drawn(), one.findings, @evidence[0].findings)
+  records = @evidence[0].findings.awaited_among(@drawn())
+  prove every one in @evidence { records == records_awaited(@drawn(), one.findings.by_turn) } by {
+    awaited_alike(@drawn(), one.findings.by_turn, @evidence[0].findings.by_turn)
   }
 
   records
@@ -437,7 +441,7 @@ pub fn Check.statuses(self) -> List<Status> {
 
   // A claim's bounds are broken exactly when one of its own values is outside them.
   claim every at, stated in @plan.claims {
-    (result[at].standing is :bounds_broken) == @evidence[at].findings.any(
+    (result[at].standing is :bounds_broken) == @evidence[at].findings.by_turn.any(
       finding => finding is :value(value) and not (stated.low <= value <= stated.high)
     )
   }
@@ -463,7 +467,7 @@ pub fn Check.advice(self) -> Advice {
 
   // Nobody is told to go on when there's nothing left to do.
   claim if result is :keep_going | :count_everything {
-    @undrawn() > 0 or @evidence.any(one => one.findings.has(:awaited))
+    @undrawn() > 0 or @evidence.any(one => one.findings.by_turn.has(:awaited))
   }
 
   // Nobody is sent to a full count that's more work than the forecast.
@@ -505,7 +509,10 @@ pub fn Check.forecast(self) -> Forecast {
     needed = records_needed(one)
     to_inspect = one.work_to_score(needed)
     if to_inspect > most.to_inspect {
-      most = Forecast { to_inspect, to_draw: max(one.scored + needed - one.findings.size, 0) }
+      most = Forecast {
+        to_inspect,
+        to_draw: max(one.scored + needed - one.findings.by_turn.size, 0),
+      }
     }
   }
 

@@ -1,7 +1,8 @@
 // Findings that differ from what's on file.
 
 import ./claims { Claim }
-import ./evidence { Evidence, Finding }
+import ./evidence { Evidence }
+import ./findings { Finding }
 
 // A finding that differs from its claim's list, in either direction.
 pub data Discrepancy {
@@ -40,7 +41,7 @@ pub fn entries_in(all: [Evidence], drawn: [Int], turns: [Int]) -> List<Discrepan
 // The entries for the record that was drawn at this turn, in the plan's order.
 pub fn entries_at(all: [Evidence], turn: Int, record: Int) -> List<Discrepancy> {
   proved require every one in all {
-    0 <= turn < one.findings.size and 0 <= record < one.target.records
+    0 <= turn < one.findings.by_turn.size and 0 <= record < one.target.records
   }
 
   claim result == due_at(all, turn, record)
@@ -50,7 +51,7 @@ pub fn entries_at(all: [Evidence], turn: Int, record: Int) -> List<Discrepancy> 
     invariant entries == due_at(all[..at], turn, record)
 
     list = one.target.stated.recorded else continue
-    found: Int? = match one.findings[turn] {
+    found: Int? = match one.findings.by_turn[turn] {
       :awaited => continue
       :missing => none
       :value(value) => value
@@ -76,7 +77,7 @@ pub spec fn due_at(all: [Evidence], turn: Int, record: Int) -> [Discrepancy] {
   claim (result.size > 0) == any one in all { differs_at(one, turn, record) }
 
   one = all.last() else return []
-  finding = one.findings.get(turn) else :awaited
+  finding = one.findings.by_turn.get(turn) else :awaited
   due_at(all[..all.size - 1], turn, record) + due_for(one.target.stated, record, finding)
 }
 
@@ -92,7 +93,7 @@ spec fn due_for(stated: Claim, record: Int, finding: Finding) -> [Discrepancy] {
 
 pub spec fn differs_at(one: Evidence, turn: Int, record: Int) -> Bool {
   recorded = one.target.stated.recorded?.get(record) else return false
-  finding = one.findings.get(turn) else :awaited
+  finding = one.findings.by_turn.get(turn) else :awaited
   finding is :missing or (finding is :value(value) and value != recorded)
 }
 
@@ -140,6 +141,6 @@ spec fn differ_alike(a: [Evidence], b: [Evidence]) -> Bool {
   a.size == b.size and every at, one in a {
     one.target.stated.name == b[at].target.stated.name
       and one.target.stated.recorded == b[at].target.stated.recorded
-      and one.findings == b[at].findings
+      and one.findings.by_turn == b[at].findings.by_turn
   }
 }

@@ -2,14 +2,12 @@
 
 import ./agreement { Agreement }
 import ./claims { Claim, Figures, Target, figures_of }
+import ./findings { Finding, Findings }
 import ./revisions { Revisions }
 import ./score { Risk, Score }
 import ./shape { Shape, Summary }
 
 part proofs/evidence, proofs/list_odds
-
-// A value is kept as it was given, even if it's outside the bounds.
-pub type Finding = awaited | missing | value(Int)
 
 pub type Standing =
   // More findings are needed.
@@ -27,52 +25,37 @@ pub type Standing =
 
 pub fn Standing.is_confirmed(self) -> Bool { self is :confirmed_by_score | :proved }
 
-// The awaited findings are counted in blocks of this many turns, so that asking about them doesn't
-// take a pass over what may be millions.
-const block_size = 1024
-
 pub type Evidence {
   pub readonly target: Target,
   pub readonly revisions: Revisions,
-  // One for each record that has been drawn, in draw order.
-  pub readonly findings: List<Finding>,
+  pub readonly findings: Findings,
   pub readonly drawn: ProofOnly<List<Int>>,
-  // How many have come back, how many of those were missing, and what the rest have earned.
-  pub readonly inspected: Size,
-  pub readonly missing: Size,
+  // What the findings that have come back have earned, and whether any is out of bounds.
   points: i128,
   has_broken_bounds: Bool,
-  // How many haven't come back, in each block of turns.
-  awaited_in_block: List<Int>,
   // These have been given the first `scored` findings. Later ones wait for those drawn before them.
   pub readonly score: Score,
   pub readonly values: Summary,
   pub readonly agreement: Agreement?,
   pub readonly scored: Size,
 }
-  claim @findings.size <= @target.records
-  claim @drawn.size == @findings.size and every record in @drawn { 0 <= record < @target.records }
-  claim @has_broken_bounds == @findings.any(finding => breaks_bounds(@target, finding))
-  claim @inspected == @findings.count(finding => finding is not :awaited)
-  claim @missing == @findings.count(finding => finding is :missing)
-  claim @points == @findings.sum(finding => earned(@target, finding))
-  claim 0 <= @points <= @inspected * (1 << 64)
-  claim @awaited_in_block.size == @findings.size.ceil_div(block_size)
-  claim every block, count in @awaited_in_block {
-    count == @findings[block * block_size..min((block + 1) * block_size, @findings.size)].count(
-      finding => finding is :awaited
-    )
-  }
+  claim @findings.by_turn.size <= @target.records
+  claim @drawn.size == @findings.by_turn.size
+    and every record in @drawn { 0 <= record < @target.records }
+  claim @has_broken_bounds == @findings.by_turn.any(finding => breaks_bounds(@target, finding))
+  claim @points == @findings.by_turn.sum(finding => earned(@target, finding))
+  claim 0 <= @points <= @findings.inspected * (1 << 64)
   // Findings are scored in draw order, each once, up to the first that hasn't come back.
-  claim @scored <= @findings.size and every turn in 0..@scored { @findings[turn] is not :awaited }
-  claim @scored == @findings.size or @findings[@scored] is :awaited
-  claim @score.history == @findings[..@scored].map(finding => earned(@target, finding))
+  claim @scored <= @findings.by_turn.size
+    and every turn in 0..@scored { @findings.by_turn[turn] is not :awaited }
+  claim @scored == @findings.by_turn.size or @findings.by_turn[@scored] is :awaited
+  claim @score.history == @findings.by_turn[..@scored].map(finding => earned(@target, finding))
   claim @score.on_file == @drawn[..@scored].map(record => @target.points_on_file(record))
   // Each record is bet on by the revisions that were made before it was drawn.
   claim every turn, revised in @score.revised {
     identical(revised, revised_shape(@target, @revisions, turn))
   }
-  claim every revision in @revisions.made { revision.turn <= @findings.size }
+  claim every revision in @revisions.made { revision.turn <= @findings.by_turn.size }
   claim identical(@revisions.planned, figures_of(@target.stated))
   // The odds on the next record are set by just the ones before it.
   claim identical(@score.target, @target)
@@ -80,7 +63,7 @@ pub type Evidence {
   claim @score.slack == @target.needed - 1 - @score.history.sum()
 
 pub fn Evidence.new(target: Target, risk: Risk) -> Evidence {
-  claim identical(result.target, target) and result.findings.is_empty()
+  claim identical(result.target, target) and result.findings.by_turn.is_empty()
   claim identical(result.score.goal, 1.0 / risk) and result.revisions.made.is_empty()
   claim identical(result.figures(), figures_of(target.stated))
 
@@ -89,13 +72,10 @@ pub fn Evidence.new(target: Target, risk: Risk) -> Evidence {
     agreement: opening.on_list.map(bets => Agreement(target, bets.par)),
     revisions: Revisions(figures_of(target.stated)),
     target,
-    findings: [],
+    findings: Findings.empty(),
     drawn: proof_only([]),
-    inspected: 0,
-    missing: 0,
     points: 0,
     has_broken_bounds: false,
-    awaited_in_block: [],
     score: opening,
     values: Summary.empty(),
     scored: 0,
@@ -104,35 +84,33 @@ pub fn Evidence.new(target: Target, risk: Risk) -> Evidence {
 
 // Makes room for the finding of the record that has just been drawn.
 pub fn Evidence.await_next(edit self, record: Int) {
-  require @findings.size < @target.records, 0 <= record < @target.records
+  require @findings.by_turn.size < @target.records, 0 <= record < @target.records
 
-  claim @findings == old @findings + [:awaited] and identical(@target, old @target)
+  claim @findings.by_turn == old @findings.by_turn + [:awaited] and identical(@target, old @target)
   claim @drawn == old @drawn + [record] and identical(@score, old @score)
   claim identical(@revisions, old @revisions)
 
-  if @findings.size % block_size == 0 { @awaited_in_block.push(0) }
-  @awaited_in_block[@findings.size / block_size] += 1
-  @findings.push(:awaited)
+  @findings.await_next()
   @drawn = proof_only(@drawn + [record])
 }
 
 pub fn Evidence.add(edit self, turn: Int, finding: Finding, drawn: [Int]) {
-  require 0 <= turn < @findings.size, @findings[turn] is :awaited, finding is not :awaited
+  require 0 <= turn < @findings.by_turn.size,
+    @findings.by_turn[turn] is :awaited,
+    finding is not :awaited
   proved require drawn == @drawn
 
-  claim @findings == (old @findings).with_item_at(turn, finding) and @drawn == old @drawn
+  claim @findings.by_turn == (old @findings.by_turn).with_item_at(turn, finding)
+    and @drawn == old @drawn
   claim identical(@target, old @target) and identical(@score.goal, old @score.goal)
   claim identical(@revisions, old @revisions)
 
-  @findings[turn] = finding
-  @awaited_in_block[turn / block_size] -= 1
-  @inspected += 1
-  if finding is :missing { @missing += 1 }
+  @findings.fill(turn, finding)
   if breaks_bounds(@target, finding) { @has_broken_bounds = true }
   @points += earned(@target, finding)
 
-  while @scored < @findings.size and @findings[@scored] is not :awaited {
-    points = earned(@target, @findings[@scored])
+  while @scored < @findings.by_turn.size and @findings.by_turn[@scored] is not :awaited {
+    points = earned(@target, @findings.by_turn[@scored])
     on_file = @target.points_on_file(drawn[@scored])
     @score.add(points, on_file, revised_shape(@target, @revisions, @scored))
     @values.add(F64(points) / F64(@target.span()))
@@ -147,7 +125,7 @@ pub fn Evidence.revise(edit self, figures: Figures) {
   claim identical(self, Evidence { ..old self, revisions: @revisions })
   claim revised_alike(self, old self) and (identical(@figures(), figures) or @figures() == figures)
 
-  @revisions.revise(@findings.size, figures)
+  @revisions.revise(@findings.by_turn.size, figures)
 }
 
 // The target's figures, or those that it was last revised to.
@@ -165,52 +143,8 @@ pub fn Evidence.work_to_score(self, count: Size) -> Size {
   claim 1 <= result <= count
 
   end = @scored + count
-  drawn = min(end, @findings.size)
-  @awaited_in_first(drawn) + (end - drawn)
-}
-
-// How many of the first `turns` findings are awaited.
-fn Evidence.awaited_in_first(self, turns: Size) -> Size {
-  require turns <= @findings.size
-
-  claim result == @findings[..turns].count(finding => finding is :awaited)
-
-  blocks = turns / block_size
-  var count = 0
-  for block in 0..blocks {
-    invariant count == @findings[..block * block_size].count(finding => finding is :awaited)
-
-    count += @awaited_in_block[block]
-  }
-
-  count + @findings[blocks * block_size..turns].count(finding => finding is :awaited)
-}
-
-// Those of the drawn records whose findings are awaited, in draw order.
-pub fn Evidence.awaited_among(self, drawn: [Int]) -> List<Int> {
-  require drawn.size == @findings.size
-
-  claim result == records_awaited(drawn, @findings)
-
-  var records = List<Int>()
-  for block, count in @awaited_in_block {
-    invariant records == records_awaited(drawn, @findings[..min(block * block_size, drawn.size)])
-
-    start = block * block_size
-    end = min(start + block_size, drawn.size)
-    if count == 0 {
-      proof none_awaited_after(drawn, @findings[..end], start)
-      continue
-    }
-
-    for turn in start..end {
-      invariant records == records_awaited(drawn, @findings[..turn])
-
-      if @findings[turn] is :awaited { records.push(drawn[turn]) }
-    }
-  }
-
-  records
+  drawn = min(end, @findings.by_turn.size)
+  @findings.awaited_in_first(drawn) + (end - drawn)
 }
 
 // Being settled outright takes no chances, so it uses every finding, however early it came back.
@@ -221,41 +155,14 @@ pub fn Evidence.standing(self) -> Standing {
   claim if @score.value >= @score.goal { result is not :open }
 
   // Once every record has been inspected, there's always an answer.
-  claim if @inspected == @target.records { result is not :open }
+  claim if @findings.inspected == @target.records { result is not :open }
 
   if @has_broken_bounds { return :bounds_broken }
-  most = @points + (@target.records - @inspected) * @target.span()
+  most = @points + (@target.records - @findings.inspected) * @target.span()
   if @points >= @target.needed { return :proved }
-  if most + @missing * @target.span() < @target.needed { return :refuted }
+  if most + @findings.missing * @target.span() < @target.needed { return :refuted }
   if most < @target.needed { return :too_many_missing }
   if @score.has_crossed() { :confirmed_by_score } else { :open }
-}
-
-// The drawn records whose findings haven't come back, in draw order.
-pub spec fn records_awaited(drawn: [Int], findings: [Finding]) -> [Int] {
-  claim if findings.size <= drawn.size {
-    result.size == findings.size - findings.count(finding => finding is not :awaited)
-  }
-
-  claim every record in result {
-    any turn, finding in findings { finding is :awaited and drawn.get(turn) == record }
-  }
-
-  if not (0 < findings.size <= drawn.size) { return [] }
-  turn = findings.size - 1
-  earlier = records_awaited(drawn, findings[..turn])
-  if findings[turn] is :awaited { earlier + [drawn[turn]] } else { earlier }
-}
-
-proof fn none_awaited_after(drawn: [Int], findings: [Finding], start: Int) {
-  require 0 <= start <= findings.size <= drawn.size
-  require findings[start..].count(finding => finding is :awaited) == 0
-
-  claim records_awaited(drawn, findings) == records_awaited(drawn, findings[..start])
-
-  if findings.size > start {
-    none_awaited_after(drawn, findings[..findings.size - 1], start)
-  }
 }
 
 fn revised_shape(target: Target, revisions: Revisions, turn: Int) -> Shape? {

@@ -42,19 +42,3 @@ test "missing records can sink a claim, but don't refute it" {
   expect after([:missing, faulty]).standing() == :too_many_missing
   expect after([:missing, faulty, faulty]).standing() == :refuted
 }
-
-test "awaited findings are counted and listed across the edges of blocks" {
-  records = 4 * block_size + 1
-  late = [0, block_size - 1, block_size, 3 * block_size, records - 1]
-  var evidence = Evidence(Target(Claim.outnumbers("", 1, 1, 2), records), 0.05)
-  order = List.filled_by(records, turn => turn)
-  for turn in order {
-    evidence.await_next(turn)
-    if not late.has(turn) { evidence.add(turn, sound, order[..turn + 1]) }
-  }
-
-  expect evidence.awaited_among(order) == late
-  for turns in 0..=records {
-    expect evidence.awaited_in_first(turns) == late.count(turn => turn < turns)
-  }
-}

@@ -35,11 +35,11 @@ pub fn is_better_counted(evidence: Evidence, count_cost: F64) -> Bool {
   require evidence.score.left >= 1
 
   claim if result {
-    count_cost * F64(evidence.target.records - evidence.inspected)
+    count_cost * F64(evidence.target.records - evidence.findings.inspected)
       <= F64(evidence.work_to_score(records_needed(evidence)))
   }
 
-  limit = count_cost * F64(evidence.target.records - evidence.inspected)
+  limit = count_cost * F64(evidence.target.records - evidence.findings.inspected)
   likely = outlook_from(evidence, :likely)
   if not (F64(evidence.work_to_score(records_needed_if(evidence, likely))) >= limit) {
     return false

@@ -14,7 +14,7 @@ pub proof fn draws_are_distinct(check: Check) {
 // they were revised alike before their last draw.
 pub proof fn order_makes_no_difference(a: Check, b: Check) {
   require identical(a.plan, b.plan)
-  require every at, one in a.evidence { one.findings == b.evidence[at].findings }
+  require every at, one in a.evidence { one.findings.by_turn == b.evidence[at].findings.by_turn }
   require every at, one in a.evidence { revised_alike(one, b.evidence[at]) }
 
   claim a.drawn() == b.drawn() by { prove a.deck.hashes == b.deck.hashes }
@@ -44,7 +44,7 @@ pub proof fn claims_stand_alone(a: Check, in_a: Int, b: Check, in_b: Int) {
   require 0 <= in_a < a.plan.claims.size, 0 <= in_b < b.plan.claims.size
   require identical(a.plan.claims[in_a], b.plan.claims[in_b])
   require a.plan.records == b.plan.records, identical(a.plan.risk, b.plan.risk)
-  require a.evidence[in_a].findings == b.evidence[in_b].findings
+  require a.evidence[in_a].findings.by_turn == b.evidence[in_b].findings.by_turn
   require revised_alike(a.evidence[in_a], b.evidence[in_b])
   require a.plan.claims[in_a].recorded is none or a.drawn() == b.drawn()
 
@@ -58,7 +58,7 @@ pub proof fn list_settles_nothing(listed: Check, bare: Check, at: Int) {
   require 0 <= at < listed.plan.claims.size, at < bare.plan.claims.size
   require identical(bare.plan.claims[at], Claim { ..listed.plan.claims[at], recorded: none })
   require listed.plan.records == bare.plan.records, identical(listed.plan.risk, bare.plan.risk)
-  require listed.evidence[at].findings == bare.evidence[at].findings
+  require listed.evidence[at].findings.by_turn == bare.evidence[at].findings.by_turn
   require revised_alike(listed.evidence[at], bare.evidence[at])
 
   spec stated = listed.plan.claims[at]
@@ -79,7 +79,7 @@ pub proof fn list_settles_nothing(listed: Check, bare: Check, at: Int) {
 proof fn open_claim_has_a_record(check: Check) {
   require check.evidence.any(one => one.standing() is :open)
 
-  claim check.undrawn() > 0 or check.evidence.any(one => one.findings.has(:awaited))
+  claim check.undrawn() > 0 or check.evidence.any(one => one.findings.by_turn.has(:awaited))
 }
 
 // What one open claim weighs against a full count is no more than the whole check would.
@@ -88,7 +88,7 @@ proof fn forecast_is_enough_for(check: Check, at: Int) {
 
   spec one = check.evidence[at]
 
-  claim check.undrawn() + check.awaited().size == one.target.records - one.inspected
+  claim check.undrawn() + check.awaited().size == one.target.records - one.findings.inspected
   claim F64(one.work_to_score(records_needed(one))) <= F64(check.forecast().to_inspect)
 }
 
@@ -104,8 +104,8 @@ spec fn covers(work: Forecast, all: [Evidence]) -> Bool {
 spec fn Check.can_accept(self, record: Int, findings: [Finding]) -> Bool {
   turn = @deck.turn_of(record) else return false
   findings.size == @evidence.size
-    and ((every one in @evidence { one.findings[turn] is :awaited })
-      or every at, one in @evidence { one.findings[turn] == findings[at] })
+    and ((every one in @evidence { one.findings.by_turn[turn] is :awaited })
+      or every at, one in @evidence { one.findings.by_turn[turn] == findings[at] })
 }
 
 // Whether the claim has these figures. Before the first draw they go in the plan, and the claim
@@ -134,7 +134,8 @@ spec fn has_accepted(before: Check, after: Check, record: Int, findings: [Findin
     and findings.size == before.evidence.size
     and every at, one in before.evidence {
       identical(after.evidence[at].target, one.target)
-        and after.evidence[at].findings == one.findings.with_item_at(turn, findings[at])
+        and after.evidence[at].findings.by_turn
+          == one.findings.by_turn.with_item_at(turn, findings[at])
     }
 }
 
@@ -146,13 +147,4 @@ spec fn keeps_figures(before: Evidence, after: Evidence) -> Bool {
 spec fn keeps(before: [Finding], after: [Finding]) -> Bool {
   before.size <= after.size
     and every turn, finding in before { finding is :awaited or after[turn] == finding }
-}
-
-proof fn awaited_alike(drawn: [Int], a: [Finding], b: [Finding]) {
-  require a.size == b.size,
-    every turn, finding in a { (finding is :awaited) == (b[turn] is :awaited) }
-
-  claim records_awaited(drawn, a) == records_awaited(drawn, b)
-
-  if a.size > 0 { awaited_alike(drawn, a[..a.size - 1], b[..b.size - 1]) }
 }

@@ -8,7 +8,7 @@ pub spec fn could_be(evidence: Evidence, truth: [Int]) -> Bool {
   stated = evidence.target.stated
   truth.size == evidence.target.records
     and (every value in truth { stated.low <= value <= stated.high })
-    and every turn, finding in evidence.findings {
+    and every turn, finding in evidence.findings.by_turn {
       if finding is :value(value) { truth[turn] == value }
     }
 }
@@ -23,7 +23,7 @@ pub proof fn settles_rightly(evidence: Evidence, truth: [Int]) {
   claim if evidence.standing() is :refuted { not is_true }
 
   claims.points_decide(evidence.target, truth)
-  findings_bound_truth(evidence.target, evidence.findings, truth)
+  findings_bound_truth(evidence.target, evidence.findings.by_turn, truth)
 }
 
 // A claim is settled as soon as it can be. It's proved if it holds with the worst value in place of
@@ -50,8 +50,8 @@ pub proof fn settles_promptly(evidence: Evidence) {
 // Whether the claim is true if the uninspected records all have one value, and the missing another.
 pub spec fn is_true_with(evidence: Evidence, uninspected: Int, missing: Int) -> Bool {
   records = evidence.target.records
-  drawn = evidence.findings.sum(finding => filled(finding, uninspected, missing))
-  undrawn = (records - evidence.findings.size) * uninspected
+  drawn = evidence.findings.by_turn.sum(finding => filled(finding, uninspected, missing))
+  undrawn = (records - evidence.findings.by_turn.size) * uninspected
   claims.is_true(evidence.target.stated, drawn + undrawn, records)
 }
 
@@ -70,15 +70,19 @@ proof fn filling_decides(evidence: Evidence, uninspected: Int, missing: Int) {
 
   claim is_true_with(evidence, uninspected, missing)
     == (evidence.points
-        + (target.records - evidence.inspected) * claims.points_of(target.stated, uninspected, 1)
-        + evidence.missing * claims.points_of(target.stated, missing, 1)
+        + (target.records - evidence.findings.inspected) * claims.points_of(
+          target.stated,
+          uninspected,
+          1,
+        )
+        + evidence.findings.missing * claims.points_of(target.stated, missing, 1)
       >= target.needed)
 
-  filling_adds_up(target, evidence.findings, uninspected, missing)
+  filling_adds_up(target, evidence.findings.by_turn, uninspected, missing)
   claims.total_decides(
     target,
-    evidence.findings.sum(finding => filled(finding, uninspected, missing))
-      + (target.records - evidence.findings.size) * uninspected,
+    evidence.findings.by_turn.sum(finding => filled(finding, uninspected, missing))
+      + (target.records - evidence.findings.by_turn.size) * uninspected,
   )
 }
 
@@ -101,13 +105,14 @@ proof fn filling_adds_up(target: Target, findings: [Finding], uninspected: Int, 
 // Whether the same revisions were made before each of the first one's draws. That's so of any two
 // that were never revised.
 pub spec fn revised_alike(a: Evidence, b: Evidence) -> Bool {
-  every turn in 0..a.findings.size { identical(a.revisions.at(turn), b.revisions.at(turn)) }
+  every turn in 0..a.findings.by_turn.size { identical(a.revisions.at(turn), b.revisions.at(turn)) }
 }
 
 // It makes no difference in what order the findings came back, or how they were batched.
 pub proof fn findings_decide(a: Evidence, b: Evidence) {
   require identical(a.target, b.target), identical(a.score.goal, b.score.goal)
-  require a.findings == b.findings, a.target.stated.recorded is none or a.drawn == b.drawn
+  require a.findings.by_turn == b.findings.by_turn,
+    a.target.stated.recorded is none or a.drawn == b.drawn
   require revised_alike(a, b)
 
   claim identical(a.score.value, b.score.value) and a.standing() == b.standing()
@@ -118,7 +123,8 @@ pub proof fn findings_decide(a: Evidence, b: Evidence) {
 // A list changes nothing but the score, and that only if it's bet on.
 pub proof fn list_only_scores(listed: Evidence, bare: Evidence) {
   require identical(bare.target.stated, Claim { ..listed.target.stated, recorded: none })
-  require listed.target.records == bare.target.records, listed.findings == bare.findings
+  require listed.target.records == bare.target.records,
+    listed.findings.by_turn == bare.findings.by_turn
   require identical(listed.score.goal, bare.score.goal), revised_alike(listed, bare)
 
   claim listed.standing() == bare.standing()
@@ -128,7 +134,7 @@ pub proof fn list_only_scores(listed: Evidence, bare: Evidence) {
     identical(listed.score.value, bare.score.value) and listed.standing() == bare.standing()
   }
 
-  prove every finding in bare.findings {
+  prove every finding in bare.findings.by_turn {
     earned(listed.target, finding) == earned(bare.target, finding)
       and breaks_bounds(listed.target, finding) == breaks_bounds(bare.target, finding)
   }
@@ -150,7 +156,7 @@ pub proof fn odds_are_fair(evidence: Evidence, truth: [Int]) {
   claims.points_decide(evidence.target, truth)
   findings_bound_truth(
     evidence.target,
-    evidence.findings[..evidence.scored],
+    evidence.findings.by_turn[..evidence.scored],
     truth[..evidence.scored],
   )
 }
