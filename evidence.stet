@@ -1,11 +1,11 @@
 // What the drawn records say about one claim.
 
-import ./agreement { Agreement }
 import ./claims { Claim, Figures, Target, figures_of }
 import ./findings { Finding, Findings }
+import ./forecast/observed { Observed }
 import ./revisions { Revisions }
 import ./score { Risk, Score }
-import ./shape { Shape, Summary }
+import ./shape { Shape }
 
 part proofs/evidence, proofs/list_odds
 
@@ -35,8 +35,7 @@ pub type Evidence {
   has_broken_bounds: Bool,
   // These have been given the first `scored` findings. Later ones wait for those drawn before them.
   pub readonly score: Score,
-  pub readonly values: Summary,
-  pub readonly agreement: Agreement?,
+  pub readonly observed: Observed,
   pub readonly scored: Size,
 }
   claim @findings.by_turn.size <= @target.records
@@ -69,7 +68,7 @@ pub fn Evidence.new(target: Target, risk: Risk) -> Evidence {
 
   opening = Score(target, risk)
   Evidence {
-    agreement: opening.on_list.map(bets => Agreement(target, bets.par)),
+    observed: Observed(target, opening.on_list?.par),
     revisions: Revisions(figures_of(target.stated)),
     target,
     findings: Findings.empty(),
@@ -77,7 +76,6 @@ pub fn Evidence.new(target: Target, risk: Risk) -> Evidence {
     points: 0,
     has_broken_bounds: false,
     score: opening,
-    values: Summary.empty(),
     scored: 0,
   }
 }
@@ -113,8 +111,7 @@ pub fn Evidence.add(edit self, turn: Int, finding: Finding, drawn: [Int]) {
     points = earned(@target, @findings.by_turn[@scored])
     on_file = @target.points_on_file(drawn[@scored])
     @score.add(points, on_file, revised_shape(@target, @revisions, @scored))
-    @values.add(F64(points) / F64(@target.span()))
-    if edit @agreement is some(so_far) { so_far.add(points, on_file, @target.span()) }
+    @observed.add(points, on_file, @target.span())
     @scored += 1
   }
 }

@@ -80,7 +80,8 @@ fn records_needed_if(evidence: Evidence, outlook: Outlook) -> Size {
 
 // The unseen records have to make up the difference from the whole, as far as their bounds allow.
 fn unseen_shape(evidence: Evidence, whole: Shape) -> Shape {
-  owed = (whole.mean - evidence.values.all.mean) * F64(evidence.scored) / F64(evidence.score.left)
+  owed = (whole.mean - evidence.observed.values.all.mean) * F64(evidence.scored)
+    / F64(evidence.score.left)
   Shape { ..whole, mean: (whole.mean + owed).clamp(0.0, 1.0) }
 }
 

@@ -1,24 +1,21 @@
 // Reads a list's errors, for what the records are like when that list is the guide.
 
-import ../agreement { Agreement }
 import ../evidence { Evidence }
 import ../shape { Sample, Shape }
+import ./agreement { Agreement }
 import ./stance { Stance }
 
 // A list that's being bet on is the guide until it's plainly wrong, even on a hopeful reading, and
 // its errors vary more than the values themselves.
 pub fn guide(evidence: Evidence) -> Agreement? {
-  agreement = try evidence.agreement
+  agreement = try evidence.observed.agreement
   is_wrong = agreement.shares.sum_of_squares() > Stance.hopeful.unlucky_mismatches
 
   // Against one value on file, the errors vary just as much as the values, so comparing them would
   // only compare their rounding.
   if not is_wrong or agreement.on_file.usual().variance() == 0.0 { return agreement }
-  if agreement.errors.usual().variance() > evidence.values.usual().variance() {
-    none
-  } else {
-    agreement
-  }
+  values = evidence.observed.values.usual()
+  if agreement.errors.usual().variance() > values.variance() { none } else { agreement }
 }
 
 // The list's shape, put right for the errors that were found, and for those to come.
@@ -26,7 +23,7 @@ pub fn whole_shape(evidence: Evidence, agreement: Agreement, stance: Stance) -> 
   error = unseen_error(agreement.errors.usual(), stance)
   errors = agreement.errors.all.mean * F64(evidence.scored) + error * F64(evidence.score.left)
   mean = (agreement.listed.mean + errors / F64(evidence.target.records)).clamp(0.0, 1.0)
-  Shape(mean, max(agreement.listed.variance(), evidence.values.usual().variance()))
+  Shape(mean, max(agreement.listed.variance(), evidence.observed.values.usual().variance()))
 }
 
 // What the unseen records will give the bets on the list, on a scale where par is a half. The

@@ -22,7 +22,7 @@ pub fn whole_shape(evidence: Evidence, stance: Stance) -> Shape {
 // unusual one is taken to be the only one.
 fn shape_with_spread(evidence: Evidence, stance: Stance) -> Shape {
   expected = evidence.reported()
-  sample = evidence.values.usual(expected)
+  sample = evidence.observed.values.usual(expected)
   pooled = sample.pooled_with(expected, weight_with_spread)
 
   // Findings understate the variance until a rare value has turned up, so the report has a say.
@@ -36,8 +36,8 @@ fn shape_with_spread(evidence: Evidence, stance: Stance) -> Shape {
 fn shape_without_spread(evidence: Evidence, stance: Stance) -> Shape {
   expected = evidence.reported()
   sample = match stance {
-    :likely => evidence.values.all
-    :hopeful => evidence.values.usual()
+    :likely => evidence.observed.values.all
+    :hopeful => evidence.observed.values.usual()
   }
 
   // The report's say in the variance is only through its mean.
@@ -64,7 +64,7 @@ fn whole_mean(
 ) -> F64 {
   // A finding that's left out of the sample is still one of the records.
   scored_share = F64(evidence.scored) / F64(evidence.target.records)
-  seen = sample.mean + (evidence.values.all.mean - sample.mean) * scored_share
+  seen = sample.mean + (evidence.observed.values.all.mean - sample.mean) * scored_share
   noise = stance.standard_errors * standard_error(evidence, sample, variance)
   match stance {
     :likely => {

@@ -1,8 +1,8 @@
 // How well the scored findings agree with a list that's being bet on, to guide the forecast.
 
-import ./claims { Target }
-import ./handicap { Par }
-import ./shape { Sample, Shape, Summary }
+import ../claims { Target }
+import ../handicap { Par }
+import ../shape { Sample, Shape, Summary }
 
 pub type Agreement {
   pub readonly par: Par,
