@@ -94,13 +94,14 @@ pub const most_points: i128 = 1 << 121
 // A value earns a point for each step that it is from the worst one, so more is always better, and
 // the claim is true if all the records together earn the `needed` points.
 pub type Target {
-  pub readonly stated: Claim,
+  // The claim as the plan has it. A revision in mid-check doesn't change the figures in here.
+  pub readonly planned: Claim,
   pub readonly records: Size,
   pub readonly needed: i128,
 }
-  claim @stated.low < @stated.high and @stated.per >= 1
-  claim list_fits(@stated, @records)
-  claim @needed == points_needed(@stated, @records)
+  claim @planned.low < @planned.high and @planned.per >= 1
+  claim list_fits(@planned, @records)
+  claim @needed == points_needed(@planned, @records)
   claim -most_points <= @needed <= most_points
 
 pub spec fn makes_sense(stated: Claim) -> Bool {
@@ -115,8 +116,7 @@ pub spec fn list_fits(stated: Claim, records: Int) -> Bool {
   list.size == records and every value in list { stated.low <= value <= stated.high }
 }
 
-// Looks for a flaw in anything but the claim's list.
-pub fn check_figures(stated: Claim) fails Flaw {
+pub fn check_all_but_list(stated: Claim) fails Flaw {
   claim succeeds == makes_sense(stated)
 
   if stated.low >= stated.high { fail :bounds }
@@ -137,29 +137,29 @@ pub fn Figures.check_for(self, stated: Claim) fails Flaw {
 pub fn Target.new(stated: Claim, records: Size) -> Target fails Flaw {
   claim succeeds == (makes_sense(stated) and list_fits(stated, records))
   claim if succeeds {
-    identical(result.stated, stated) and result.records == records
+    identical(result.planned, stated) and result.records == records
   }
 
-  check_figures(stated)
+  check_all_but_list(stated)
   if stated.recorded is some(list) {
     if list.size != records { fail :recorded }
     if not list.all(value => stated.low <= value <= stated.high) { fail :recorded }
   }
 
-  Target { stated, records, needed: points_needed(stated, records) }
+  Target { planned: stated, records, needed: points_needed(stated, records) }
 }
 
 // The points that the best value earns.
-pub fn Target.span(self) -> i128 { i128(@stated.high) - @stated.low }
+pub fn Target.span(self) -> i128 { i128(@planned.high) - @planned.low }
 
 pub fn Target.worst(self) -> Int {
-  if wants_high(@stated) { @stated.low } else { @stated.high }
+  if wants_high(@planned) { @planned.low } else { @planned.high }
 }
 
-pub fn Target.allows(self, value: Int) -> Bool { @stated.low <= value <= @stated.high }
+pub fn Target.allows(self, value: Int) -> Bool { @planned.low <= value <= @planned.high }
 
 pub fn Target.points(self, value: Int) -> i128 {
-  if wants_high(@stated) { i128(value) - @stated.low } else { i128(@stated.high) - value }
+  if wants_high(@planned) { i128(value) - @planned.low } else { i128(@planned.high) - value }
 }
 
 // The points that the record would earn if the list were right, or 0 if there's no list.
@@ -167,9 +167,9 @@ pub fn Target.points_on_file(self, record: Int) -> i128 {
   require 0 <= record < @records
 
   claim 0 <= result <= @span()
-  claim if @stated.recorded is some(list) { result == points_of(@stated, list[record], 1) }
+  claim if @planned.recorded is some(list) { result == points_of(@planned, list[record], 1) }
 
-  list = @stated.recorded else return 0
+  list = @planned.recorded else return 0
   @points(list[record])
 }
 
@@ -177,7 +177,7 @@ pub fn Target.points_on_file(self, record: Int) -> i128 {
 pub proof fn points_decide(target: Target, values: [Int]) {
   require values.size == target.records
 
-  claim is_true(target.stated, values.sum(), values.size)
+  claim is_true(target.planned, values.sum(), values.size)
     == (values.sum(value => target.points(value)) >= target.needed)
 
   points_add_up(target, values)
@@ -186,8 +186,8 @@ pub proof fn points_decide(target: Target, values: [Int]) {
 
 // The same, for any total of the values.
 pub proof fn total_decides(target: Target, total: Int) {
-  claim is_true(target.stated, total, target.records)
-    == (points_of(target.stated, total, target.records) >= target.needed)
+  claim is_true(target.planned, total, target.records)
+    == (points_of(target.planned, total, target.records) >= target.needed)
 }
 
 // The points that this many records earn, if their values add up to `total`.
@@ -197,7 +197,7 @@ pub spec fn points_of(stated: Claim, total: Int, records: Int) -> Int {
 
 proof fn points_add_up(target: Target, values: [Int]) {
   claim values.sum(value => target.points(value))
-    == points_of(target.stated, values.sum(), values.size)
+    == points_of(target.planned, values.sum(), values.size)
 
   if values.size > 0 { points_add_up(target, values[..values.size - 1]) }
 }

@@ -134,7 +134,7 @@ pub type Check {
   claim @deck.size == @plan.records and @deck.seed == @plan.seed
   claim identical(@risk, @plan.risk) and identical(@count_cost, @plan.count_cost)
   claim @evidence.size == @plan.claims.size and @evidence.size >= 1
-  claim every at, one in @evidence { identical(one.target.stated, @plan.claims[at]) }
+  claim every at, one in @evidence { identical(one.target.planned, @plan.claims[at]) }
   claim every one in @evidence {
     one.target.records == @deck.size and one.findings.by_turn.size == @deck.drawn.size
   }
@@ -146,7 +146,7 @@ pub type Check {
   }
   // Only a revision changes a claim's figures.
   claim every method except [revise] {
-    every at, one in old @evidence { keeps_figures(one, @evidence[at]) }
+    every at, one in old @evidence { same_revisions(one, @evidence[at]) }
   }
   // No call takes back a draw or replaces a finding, which would give a false claim a second
   // chance.
@@ -159,7 +159,7 @@ pub type Check {
   claim every one in @evidence {
     every finding in one.findings.by_turn {
       if finding is :value(value) and one.standing().is_confirmed() {
-        one.target.stated.low <= value <= one.target.stated.high
+        one.target.planned.low <= value <= one.target.planned.high
       }
     }
   }
@@ -204,7 +204,7 @@ pub fn Check.new(plan: Plan) -> Check fails PlanError {
 
   // A list is judged by its claim's bounds, so the other flaws come first.
   for stated in plan.claims {
-    claims.check_figures(stated) catch flaw { fail :bad_claim(stated.name, flaw) }
+    claims.check_all_but_list(stated) catch flaw { fail :bad_claim(stated.name, flaw) }
   }
 
   var all = List<Evidence>()
@@ -267,7 +267,7 @@ pub fn Check.report(edit self, record: Int, values: [Int]) fails FindingError {
 
   if values.size != @evidence.size { fail :value_count(record, @evidence.size) }
   for at, one in @evidence {
-    if not one.target.allows(values[at]) { fail :out_of_bounds(record, one.target.stated.name) }
+    if not one.target.allows(values[at]) { fail :out_of_bounds(record, one.target.planned.name) }
   }
 
   @accept(record, values.map(value => Finding.value(value)))
@@ -354,7 +354,7 @@ fn add_to_each(edit all: List<Evidence>, turn: Int, findings: [Finding], drawn: 
   claim every at, one in old all {
     identical(all[at].target, one.target)
       and identical(all[at].score.goal, one.score.goal)
-      and keeps_figures(one, all[at])
+      and same_revisions(one, all[at])
       and all[at].drawn == drawn
       and all[at].findings.by_turn == one.findings.by_turn.with_item_at(turn, findings[at])
   }
@@ -370,7 +370,7 @@ pub fn Check.revise(edit self, at: Int, reported: F64, spread: F64? = none) fail
   claim succeeds
     == (0 <= at < @plan.claims.size
       and claims.makes_sense(Claim { ..(old @plan).claims[at], reported, spread }))
-  claim if fails or (old @evidence)[at].figures() == (Figures { reported, spread }) {
+  claim if fails or (old @evidence)[at].current_figures() == (Figures { reported, spread }) {
     identical(self, old self)
   } else {
     has_revised(old self, self, at, Figures { reported, spread })
@@ -390,12 +390,15 @@ pub fn Check.revise(edit self, at: Int, reported: F64, spread: F64? = none) fail
 
   one = @evidence.get(at) else fail :no_such_claim(at)
   figures = Figures { reported, spread }
-  figures.check_for(one.target.stated) catch flaw { fail :bad_claim(one.target.stated.name, flaw) }
-  if figures == one.figures() { return }
+  figures.check_for(one.target.planned) catch flaw {
+    fail :bad_claim(one.target.planned.name, flaw)
+  }
+
+  if figures == one.current_figures() { return }
   if not @deck.drawn.is_empty() { return @evidence[at].revise(figures) }
 
   // Nothing has been bet yet, so the plan itself can change.
-  stated = Claim { ..one.target.stated, reported, spread }
+  stated = Claim { ..one.target.planned, reported, spread }
   target = Target(stated, @deck.size) catch flaw { fail :bad_claim(stated.name, flaw) }
   @evidence[at] = Evidence(target, @risk)
   @plan = proof_only(Plan { ..@plan, claims: @plan.claims.with_item_at(at, stated) })
@@ -451,7 +454,7 @@ pub fn Check.statuses(self) -> List<Status> {
   }
 
   @evidence.map(one => Status {
-    name: one.target.stated.name,
+    name: one.target.planned.name,
     standing: one.standing(),
     score: one.score.value,
   })

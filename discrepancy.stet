@@ -50,7 +50,7 @@ pub fn entries_at(all: [Evidence], turn: Int, record: Int) -> List<Discrepancy> 
   for at, one in all {
     invariant entries == due_at(all[..at], turn, record)
 
-    list = one.target.stated.recorded else continue
+    list = one.target.planned.recorded else continue
     found: Int? = match one.findings.by_turn[turn] {
       :awaited => continue
       :missing => none
@@ -59,7 +59,7 @@ pub fn entries_at(all: [Evidence], turn: Int, record: Int) -> List<Discrepancy> 
 
     recorded = list[record]
     if found != recorded {
-      entries.push(Discrepancy { record, name: one.target.stated.name, recorded, found })
+      entries.push(Discrepancy { record, name: one.target.planned.name, recorded, found })
     }
   }
 
@@ -78,7 +78,7 @@ pub spec fn due_at(all: [Evidence], turn: Int, record: Int) -> [Discrepancy] {
 
   one = all.last() else return []
   finding = one.findings.by_turn.get(turn) else :awaited
-  due_at(all[..all.size - 1], turn, record) + due_for(one.target.stated, record, finding)
+  due_at(all[..all.size - 1], turn, record) + due_for(one.target.planned, record, finding)
 }
 
 spec fn due_for(stated: Claim, record: Int, finding: Finding) -> [Discrepancy] {
@@ -92,7 +92,7 @@ spec fn due_for(stated: Claim, record: Int, finding: Finding) -> [Discrepancy] {
 }
 
 pub spec fn differs_at(one: Evidence, turn: Int, record: Int) -> Bool {
-  recorded = one.target.stated.recorded?.get(record) else return false
+  recorded = one.target.planned.recorded?.get(record) else return false
   finding = one.findings.by_turn.get(turn) else :awaited
   finding is :missing or (finding is :value(value) and value != recorded)
 }
@@ -139,8 +139,8 @@ proof fn figures_are_ignored_at(a: [Evidence], b: [Evidence], turn: Int, record:
 
 spec fn differ_alike(a: [Evidence], b: [Evidence]) -> Bool {
   a.size == b.size and every at, one in a {
-    one.target.stated.name == b[at].target.stated.name
-      and one.target.stated.recorded == b[at].target.stated.recorded
+    one.target.planned.name == b[at].target.planned.name
+      and one.target.planned.recorded == b[at].target.planned.recorded
       and one.findings.by_turn == b[at].findings.by_turn
   }
 }

@@ -55,7 +55,7 @@ pub type Evidence {
     identical(revised, revised_shape(@target, @revisions, turn))
   }
   claim every revision in @revisions.made { revision.turn <= @findings.by_turn.size }
-  claim identical(@revisions.planned, figures_of(@target.stated))
+  claim identical(@revisions.planned, figures_of(@target.planned))
   // The odds on the next record are set by just the ones before it.
   claim identical(@score.target, @target)
   claim @score.left == @target.records - @scored
@@ -64,12 +64,12 @@ pub type Evidence {
 pub fn Evidence.new(target: Target, risk: Risk) -> Evidence {
   claim identical(result.target, target) and result.findings.by_turn.is_empty()
   claim identical(result.score.goal, 1.0 / risk) and result.revisions.made.is_empty()
-  claim identical(result.figures(), figures_of(target.stated))
+  claim identical(result.current_figures(), figures_of(target.planned))
 
   opening = Score(target, risk)
   Evidence {
     observed: Observed(target, opening.on_list?.par),
-    revisions: Revisions(figures_of(target.stated)),
+    revisions: Revisions(figures_of(target.planned)),
     target,
     findings: Findings.empty(),
     drawn: proof_only([]),
@@ -120,16 +120,17 @@ pub fn Evidence.add(edit self, turn: Int, finding: Finding, drawn: [Int]) {
 // finding isn't back, and a bet that was chosen to suit it wouldn't be fair.
 pub fn Evidence.revise(edit self, figures: Figures) {
   claim identical(self, Evidence { ..old self, revisions: @revisions })
-  claim revised_alike(self, old self) and (identical(@figures(), figures) or @figures() == figures)
+  claim revised_alike(self, old self)
+    and (identical(@current_figures(), figures) or @current_figures() == figures)
 
   @revisions.revise(@findings.by_turn.size, figures)
 }
 
-// The target's figures, or those that it was last revised to.
-pub fn Evidence.figures(self) -> Figures { @revisions.latest() }
+// The plan's figures, or those that the claim was last revised to.
+pub fn Evidence.current_figures(self) -> Figures { @revisions.latest() }
 
-// The shape that the records have if the latest figures are right.
-pub fn Evidence.reported(self) -> Shape { Shape.reported(@target, @figures()) }
+// The shape that the records have if the current figures are right.
+pub fn Evidence.expected_shape(self) -> Shape { Shape.from_figures(@target, @current_figures()) }
 
 // How many records have to be inspected before `count` more are scored. A finding that came back
 // early is work that's already done.
@@ -163,7 +164,7 @@ pub fn Evidence.standing(self) -> Standing {
 }
 
 fn revised_shape(target: Target, revisions: Revisions, turn: Int) -> Shape? {
-  Shape.reported(target, try revisions.at(turn))
+  Shape.from_figures(target, try revisions.at(turn))
 }
 
 fn breaks_bounds(target: Target, finding: Finding) -> Bool {
@@ -174,7 +175,7 @@ fn earned(target: Target, finding: Finding) -> i128 {
   // A missing record earns what the worst value does, which is never more than any other. So does a
   // value that's beyond either bound.
   claim if finding is :missing or breaks_bounds(target, finding) {
-    result == min(target.points(target.stated.low), target.points(target.stated.high))
+    result == min(target.points(target.planned.low), target.points(target.planned.high))
   }
 
   if finding is :value(value) and target.allows(value) { target.points(value) } else { 0 }

@@ -18,11 +18,11 @@ pub fn handicap(par: Par, on_file: i128) -> i128 {
 // The handicaps of all the records.
 pub fn total_handicap(target: Target, par: Par) -> i128 {
   claim 0 <= result <= target.records * (1 << 64)
-  claim if target.stated.recorded is some(list) {
+  claim if target.planned.recorded is some(list) {
     result == list.sum(value => max(par - target.points(value), 0))
   }
 
-  list = target.stated.recorded else return 0
+  list = target.planned.recorded else return 0
   proof sum_bounds(list, value => handicap(par, target.points(value)), 0, 1 << 64)
   list.sum(value => handicap(par, target.points(value)))
 }
@@ -34,11 +34,11 @@ pub fn total_handicap(target: Target, par: Par) -> i128 {
 // few huge values don't slow down the rest.
 pub fn par_for(target: Target) -> Par? {
   claim (result is not none)
-    == (target.stated.recorded is some(list)
-      and claims.is_true(target.stated, list.sum(), list.size)
+    == (target.planned.recorded is some(list)
+      and claims.is_true(target.planned, list.sum(), list.size)
       and target.needed >= 1)
 
-  list = try target.stated.recorded
+  list = try target.planned.recorded
   proof claims.points_decide(target, list)
   var too_low: i128 = 0, enough = target.span()
   if not (1 <= target.needed <= points_up_to(target, list, enough)) { return none }

@@ -45,7 +45,7 @@ const no_purse = Purse { stake: 0.0, money: 0.0 }
 
 // What the first set of purses was last dealt for, and how many revisions have led to that. `even`
 // stays as it was at the start. If it followed the findings, a lost record could improve a stake.
-pub data Deal { expected: Shape, even: F64, records: Size, revisions: F64 }
+pub data Deal { expected: Shape, even: F64, records: Size, times_revised: F64 }
 
 // The bets on a list. Their slack is the Score's, plus the handicaps of the records that are left.
 pub data ListBets { par: Par, purses: List<Purse>, slack: i128 }
@@ -143,7 +143,7 @@ pub spec fn after_revision(before: Bettor, revised: Shape?) -> Bettor {
   if expected == before.deal.expected { return before }
   deal = before.deal.revised_to(expected)
   fresh = purses_for(expected, deal.even, deal.records)
-  Bettor { ..before, deal, purses: mixed(before.purses, fresh, 0.75 / deal.revisions) }
+  Bettor { ..before, deal, purses: mixed(before.purses, fresh, 0.75 / deal.times_revised) }
 }
 
 spec fn mixed(held: [Purse], fresh: [Purse], share: F64) -> List<Purse> {
@@ -285,15 +285,15 @@ fn opening_purses(target: Target) -> List<Purse> {
 
 fn opening_deal(target: Target) -> Deal {
   Deal {
-    expected: Shape.reported(target, figures_of(target.stated)),
+    expected: Shape.from_figures(target, figures_of(target.planned)),
     even: F64(target.needed - 1) / F64(target.span() * target.records),
     records: target.records,
-    revisions: 0.0,
+    times_revised: 0.0,
   }
 }
 
 pub fn Deal.revised_to(self, expected: Shape) -> Deal {
-  Deal { ..self, expected, revisions: @revisions + 1.0 }
+  Deal { ..self, expected, times_revised: @times_revised + 1.0 }
 }
 
 // Each purse puts the same share of its money in a pot, which is dealt out as it would have been at
@@ -302,14 +302,14 @@ pub fn Deal.revised_to(self, expected: Shape) -> Deal {
 pub fn dealt_again(purses: [Purse], deal: Deal) -> List<Purse> {
   claim identical(
     result,
-    mixed(purses, purses_for(deal.expected, deal.even, deal.records), 0.75 / deal.revisions),
+    mixed(purses, purses_for(deal.expected, deal.even, deal.records), 0.75 / deal.times_revised),
   )
 
   // Whatever the figures, she still never stakes more than she has.
   claim every purse in result { 0.0 <= purse.stake < 1.0 }
 
   fresh = purses_for(deal.expected, deal.even, deal.records)
-  share = first_redeal / deal.revisions
+  share = first_redeal / deal.times_revised
   pot = share * total(purses)
   List.filled_by(max(purses.size, fresh.size), at => {
     held = purses.get(at) else no_purse
@@ -353,11 +353,11 @@ fn purses_for(expected: Shape, even: F64, records: Size) -> List<Purse> {
 
 // By Kelly's rule, this stake grows fastest if the report is right. It's none if the report gives
 // no reason to bet. The claim holds for any Shape at all, which is why a wrong one adds no risk.
-fn kelly_stake(reported: Shape, even: F64) -> F64? {
+fn kelly_stake(expected: Shape, even: F64) -> F64? {
   claim if result is some(stake) { 0.0 < stake < 1.0 }
 
-  kelly = (reported.mean - even) / (reported.peak() - even)
-  if reported.mean > even and kelly > 0.0 { min(kelly, boldest_stake) } else { none }
+  kelly = (expected.mean - even) / (expected.peak() - even)
+  if expected.mean > even and kelly > 0.0 { min(kelly, boldest_stake) } else { none }
 }
 
 fn share_out(money: F64, stakes: [F64]) -> List<Purse> {
@@ -400,7 +400,7 @@ proof fn worth_of_equal(purses: [Purse], money: F64) {
 
 // A list that isn't bet on leaves the score as it would be with none.
 pub proof fn unused_list_is_ignored(listed: Score, bare: Score) {
-  require identical(bare.target.stated, Claim { ..listed.target.stated, recorded: none })
+  require identical(bare.target.planned, Claim { ..listed.target.planned, recorded: none })
   require listed.target.records == bare.target.records, identical(listed.goal, bare.goal)
   require listed.on_list is none, listed.history == bare.history
   require identical(listed.revised, bare.revised)

@@ -94,7 +94,7 @@ test "the bettor starts with 1, and never stakes more than she has" (
   // A report that supports the claim is always bet on.
   even = F64(target.needed - 1) / F64(target.span() * records)
   expect (purses[purses.size - 1].money == 0.75)
-    == (Shape.reported(target, figures_of(stated)).mean > even)
+    == (Shape.from_figures(target, figures_of(stated)).mean > even)
 }
 
 type Points = Int where 0 <= it <= 4

@@ -17,7 +17,7 @@ pub fn Shape.new(mean: F64, variance: F64) -> Shape {
 }
 
 // The shape that the records have if these figures are right.
-pub fn Shape.reported(target: Target, figures: Figures) -> Shape {
+pub fn Shape.from_figures(target: Target, figures: Figures) -> Shape {
   span = F64(target.span())
   mean = min((figures.reported - F64(target.worst())).abs() / span, 1.0)  // Rounding may pass 1.
   spread = figures.spread else return Shape { mean, width: 1.0 }

@@ -11,7 +11,7 @@ const weight_without_spread = 2.0
 
 // The shape of all the records, seen and unseen.
 pub fn whole_shape(evidence: Evidence, stance: Stance) -> Shape {
-  if evidence.figures().spread is none {
+  if evidence.current_figures().spread is none {
     shape_without_spread(evidence, stance)
   } else {
     shape_with_spread(evidence, stance)
@@ -21,7 +21,7 @@ pub fn whole_shape(evidence: Evidence, stance: Stance) -> Shape {
 // A spread says which findings are unusual. Early ones can't show how rare a value is, so a lone
 // unusual one is taken to be the only one.
 fn shape_with_spread(evidence: Evidence, stance: Stance) -> Shape {
-  expected = evidence.reported()
+  expected = evidence.expected_shape()
   sample = evidence.observed.values.usual(expected)
   pooled = sample.pooled_with(expected, weight_with_spread)
 
@@ -34,7 +34,7 @@ fn shape_with_spread(evidence: Evidence, stance: Stance) -> Shape {
 // says that an unusual one is rare, so the likely reading counts them all. The hopeful one leaves
 // out any that stand far from the others, and has the values vary no more than those that remain.
 fn shape_without_spread(evidence: Evidence, stance: Stance) -> Shape {
-  expected = evidence.reported()
+  expected = evidence.expected_shape()
   sample = match stance {
     :likely => evidence.observed.values.all
     :hopeful => evidence.observed.values.usual()

@@ -44,8 +44,8 @@ pub fn Course.on_list(bets: ListBets, left: Size, rest: Shape) -> Course {
 fn coming_redeals(evidence: Evidence) -> List<Redeal> {
   var redeals = List<Redeal>(), deal = evidence.score.deal
   for at, revision in evidence.revisions.from(evidence.scored).first_items(most_revisions) {
-    figures = if at == most_revisions - 1 { evidence.figures() } else { revision.figures }
-    expected = Shape.reported(evidence.target, figures)
+    figures = if at == most_revisions - 1 { evidence.current_figures() } else { revision.figures }
+    expected = Shape.from_figures(evidence.target, figures)
     if expected == deal.expected { continue }
     deal = deal.revised_to(expected)
     redeals.push(Redeal { after: revision.turn - evidence.scored, deal })

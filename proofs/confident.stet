@@ -31,7 +31,7 @@ internal fn undoing_leaves_no_trace(before: Check, at: Int, detour: Figures) -> 
   claim if succeeds { result }
 
   var check = copy before
-  figures = before.evidence[at].figures()
+  figures = before.evidence[at].current_figures()
   check.revise(at, detour.reported, detour.spread)
   check.revise(at, figures.reported, figures.spread)
   proof_only(identical(check, before))
@@ -114,7 +114,7 @@ spec fn has_revised(before: Check, after: Check, at: Int, figures: Figures) -> B
   if not (0 <= at < before.evidence.size == after.evidence.size) { return false }
   one = after.evidence[at]
   stated = Claim { ..before.plan.claims[at], reported: figures.reported, spread: figures.spread }
-  one.figures() == figures
+  one.current_figures() == figures
     and if before.drawn().is_empty() {
       identical(after.plan, Plan {
         ..before.plan,
@@ -139,7 +139,7 @@ spec fn has_accepted(before: Check, after: Check, record: Int, findings: [Findin
     }
 }
 
-spec fn keeps_figures(before: Evidence, after: Evidence) -> Bool {
+spec fn same_revisions(before: Evidence, after: Evidence) -> Bool {
   identical(after.revisions, before.revisions)
 }
 

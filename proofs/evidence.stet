@@ -5,7 +5,7 @@ part of evidence
 // Whether the records could really have these values, starting with the drawn ones in draw order. A
 // missing record may have any value.
 pub spec fn could_be(evidence: Evidence, truth: [Int]) -> Bool {
-  stated = evidence.target.stated
+  stated = evidence.target.planned
   truth.size == evidence.target.records
     and (every value in truth { stated.low <= value <= stated.high })
     and every turn, finding in evidence.findings.by_turn {
@@ -17,7 +17,7 @@ pub spec fn could_be(evidence: Evidence, truth: [Int]) -> Bool {
 pub proof fn settles_rightly(evidence: Evidence, truth: [Int]) {
   require could_be(evidence, truth)
 
-  spec is_true = claims.is_true(evidence.target.stated, truth.sum(), truth.size)
+  spec is_true = claims.is_true(evidence.target.planned, truth.sum(), truth.size)
 
   claim if evidence.standing() is :proved { is_true }
   claim if evidence.standing() is :refuted { not is_true }
@@ -32,7 +32,7 @@ pub proof fn settles_rightly(evidence: Evidence, truth: [Int]) {
 pub proof fn settles_promptly(evidence: Evidence) {
   require evidence.standing() is not :bounds_broken
 
-  spec stated = evidence.target.stated
+  spec stated = evidence.target.planned
   spec wants_high = stated.average is :above | :at_least
   spec best = if wants_high { stated.high } else { stated.low }
   spec worst = if wants_high { stated.low } else { stated.high }
@@ -52,7 +52,7 @@ pub spec fn is_true_with(evidence: Evidence, uninspected: Int, missing: Int) -> 
   records = evidence.target.records
   drawn = evidence.findings.by_turn.sum(finding => filled(finding, uninspected, missing))
   undrawn = (records - evidence.findings.by_turn.size) * uninspected
-  claims.is_true(evidence.target.stated, drawn + undrawn, records)
+  claims.is_true(evidence.target.planned, drawn + undrawn, records)
 }
 
 spec fn filled(finding: Finding, uninspected: Int, missing: Int) -> Int {
@@ -71,11 +71,11 @@ proof fn filling_decides(evidence: Evidence, uninspected: Int, missing: Int) {
   claim is_true_with(evidence, uninspected, missing)
     == (evidence.points
         + (target.records - evidence.findings.inspected) * claims.points_of(
-          target.stated,
+          target.planned,
           uninspected,
           1,
         )
-        + evidence.findings.missing * claims.points_of(target.stated, missing, 1)
+        + evidence.findings.missing * claims.points_of(target.planned, missing, 1)
       >= target.needed)
 
   filling_adds_up(target, evidence.findings.by_turn, uninspected, missing)
@@ -92,10 +92,14 @@ proof fn filling_adds_up(target: Target, findings: [Finding], uninspected: Int, 
   spec total = findings.sum(finding => filled(finding, uninspected, missing))
   spec awaited = findings.size - findings.count(finding => finding is not :awaited)
 
-  claim claims.points_of(target.stated, total, findings.size)
+  claim claims.points_of(target.planned, total, findings.size)
     == findings.sum(finding => earned(target, finding))
-      + awaited * claims.points_of(target.stated, uninspected, 1)
-      + findings.count(finding => finding is :missing) * claims.points_of(target.stated, missing, 1)
+      + awaited * claims.points_of(target.planned, uninspected, 1)
+      + findings.count(finding => finding is :missing) * claims.points_of(
+        target.planned,
+        missing,
+        1,
+      )
 
   if findings.size > 0 {
     filling_adds_up(target, findings[..findings.size - 1], uninspected, missing)
@@ -112,7 +116,7 @@ pub spec fn revised_alike(a: Evidence, b: Evidence) -> Bool {
 pub proof fn findings_decide(a: Evidence, b: Evidence) {
   require identical(a.target, b.target), identical(a.score.goal, b.score.goal)
   require a.findings.by_turn == b.findings.by_turn,
-    a.target.stated.recorded is none or a.drawn == b.drawn
+    a.target.planned.recorded is none or a.drawn == b.drawn
   require revised_alike(a, b)
 
   claim identical(a.score.value, b.score.value) and a.standing() == b.standing()
@@ -122,7 +126,7 @@ pub proof fn findings_decide(a: Evidence, b: Evidence) {
 
 // A list changes nothing but the score, and that only if it's bet on.
 pub proof fn list_only_scores(listed: Evidence, bare: Evidence) {
-  require identical(bare.target.stated, Claim { ..listed.target.stated, recorded: none })
+  require identical(bare.target.planned, Claim { ..listed.target.planned, recorded: none })
   require listed.target.records == bare.target.records,
     listed.findings.by_turn == bare.findings.by_turn
   require identical(listed.score.goal, bare.score.goal), revised_alike(listed, bare)
@@ -146,7 +150,7 @@ pub proof fn list_only_scores(listed: Evidence, bare: Evidence) {
 // really do hold no more than the slack.
 pub proof fn odds_are_fair(evidence: Evidence, truth: [Int]) {
   require could_be(evidence, truth)
-  require not claims.is_true(evidence.target.stated, truth.sum(), truth.size)
+  require not claims.is_true(evidence.target.planned, truth.sum(), truth.size)
 
   spec rest = truth[evidence.scored..]
 

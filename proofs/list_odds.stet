@@ -6,7 +6,7 @@ part of evidence
 // records, starting with the drawn ones in draw order, and `truth` is their values.
 pub proof fn odds_on_list_are_fair(evidence: Evidence, order: [Int], truth: [Int]) {
   require could_be(evidence, truth)
-  require not claims.is_true(evidence.target.stated, truth.sum(), truth.size)
+  require not claims.is_true(evidence.target.planned, truth.sum(), truth.size)
   require is_permutation(order, range_list(0, truth.size)), order.size == truth.size
   require evidence.drawn.is_prefix_of(order)
 
@@ -33,14 +33,14 @@ pub proof fn odds_on_list_are_fair(evidence: Evidence, order: [Int], truth: [Int
 }
 
 spec fn handicap_of(target: Target, par: Int, record: Int) -> Int {
-  value = target.stated.recorded?.get(record) else return 0
+  value = target.planned.recorded?.get(record) else return 0
   max(par - target.points(value), 0)
 }
 
 proof fn handicaps_add_up(target: Target, par: Int, count: Int) {
   require 0 <= count <= target.records
 
-  claim if target.stated.recorded is some(list) {
+  claim if target.planned.recorded is some(list) {
     range_list(0, count).sum(record => handicap_of(target, par, record))
       == list[..count].sum(value => max(par - target.points(value), 0))
   }
@@ -49,7 +49,7 @@ proof fn handicaps_add_up(target: Target, par: Int, count: Int) {
 }
 
 proof fn handicaps_were_taken(target: Target, par: Int, records: [Int], on_file: [i128]) {
-  require target.stated.recorded is not none, on_file.size == records.size
+  require target.planned.recorded is not none, on_file.size == records.size
   require every at, record in records {
     0 <= record < target.records and on_file[at] == target.points_on_file(record)
   }
