@@ -55,7 +55,7 @@ pub type Evidence {
     identical(revised, revised_shape(@target, @revisions, turn))
   }
   claim every revision in @revisions.made { revision.turn <= @findings.by_turn.size }
-  claim identical(@revisions.planned, figures_of(@target.planned))
+  claim @revisions.all_change(figures_of(@target.planned))
   // The odds on the next record are set by just the ones before it.
   claim identical(@score.target, @target)
   claim @score.left == @target.records - @scored
@@ -69,7 +69,7 @@ pub fn Evidence.new(target: Target, risk: Risk) -> Evidence {
   opening = Score(target, risk)
   Evidence {
     observed: Observed(target, opening.on_list?.par),
-    revisions: Revisions(figures_of(target.planned)),
+    revisions: Revisions.empty(),
     target,
     findings: Findings.empty(),
     drawn: proof_only([]),
@@ -123,11 +123,11 @@ pub fn Evidence.revise(edit self, figures: Figures) {
   claim revised_alike(self, old self)
     and (identical(@current_figures(), figures) or @current_figures() == figures)
 
-  @revisions.revise(@findings.by_turn.size, figures)
+  @revisions.revise(@findings.by_turn.size, figures, figures_of(@target.planned))
 }
 
 // The plan's figures, or those that the claim was last revised to.
-pub fn Evidence.current_figures(self) -> Figures { @revisions.latest() }
+pub fn Evidence.current_figures(self) -> Figures { @revisions.latest(figures_of(@target.planned)) }
 
 // The shape that the records have if the current figures are right.
 pub fn Evidence.expected_shape(self) -> Shape { Shape.from_figures(@target, @current_figures()) }
