@@ -18,6 +18,8 @@ import ./claims { Claim, Target, figures_of, most_points }
 import ./handicap { Par, handicap, par_for, total_handicap }
 import ./shape { Shape }
 
+part proofs/bettor, proofs/score
+
 // The share of the money that starts in the purse that suits the reported figure.
 const trust_in_report = 0.75
 
@@ -80,118 +82,9 @@ pub type Score {
         + total_handicap(@target, bets.par)
         - @on_file.sum(filed => max(bets.par - filed, 0))
   }
-  // The score is what the bets below make of the history, and depends on nothing else.
+  // The score is what the model's bets make of the history, and depends on nothing else.
   claim @on_file.size == @history.size and @revised.size == @history.size
   claim identical(@bettor(), after_bets(at_start(@target), @goal, @history, @on_file, @revised))
-
-// A plain model of a Score, whose whole numbers can't overflow.
-pub spec data Bettor {
-  purses: List<Purse>,
-  deal: Deal,
-  on_list: ListBettor?,
-  value: F64,
-  left: Int,
-  slack: Int,
-}
-
-pub spec data ListBettor { par: Par, purses: List<Purse>, slack: Int }
-
-spec fn as_model(on_list: ListBets?) -> ListBettor? {
-  bets = on_list else return none
-  ListBettor { par: bets.par, purses: bets.purses, slack: bets.slack }
-}
-
-pub spec fn Score.bettor(self) -> Bettor {
-  Bettor {
-    purses: @purses,
-    deal: @deal,
-    on_list: as_model(@on_list),
-    value: @value,
-    left: @left,
-    slack: @slack,
-  }
-}
-
-pub spec fn at_start(target: Target) -> Bettor {
-  Bettor {
-    purses: opening_purses(target),
-    deal: opening_deal(target),
-    on_list: as_model(opening_list_bets(target)),
-    value: 1.0,
-    left: target.records,
-    slack: target.needed - 1,
-  }
-}
-
-pub spec fn after_bets(
-  start: Bettor,
-  goal: F64,
-  history: [i128],
-  on_file: [i128],
-  revised: [Shape?],
-) -> Bettor {
-  if not (0 < history.size == on_file.size and revised.size == history.size) { return start }
-  last = history.size - 1
-  earlier = after_bets(start, goal, history[..last], on_file[..last], revised[..last])
-  before = after_revision(earlier, revised[last])
-  after_list_bet(before, after_bet(before, goal, history[last]), goal, history[last], on_file[last])
-}
-
-// A revision only moves money among the first set of purses, and sets their stakes.
-pub spec fn after_revision(before: Bettor, revised: Shape?) -> Bettor {
-  expected = revised else return before
-  if expected == before.deal.expected { return before }
-  deal = before.deal.revised_to(expected)
-  fresh = purses_for(expected, deal.even, deal.records)
-  Bettor { ..before, deal, purses: mixed(before.purses, fresh, 0.75 / deal.times_revised) }
-}
-
-spec fn mixed(held: [Purse], fresh: [Purse], share: F64) -> List<Purse> {
-  range_list(0, max(held.size, fresh.size)).map(at => Purse {
-    stake: (fresh.get(at) else no_purse).stake,
-    money: (1.0 - share) * (held.get(at) else no_purse).money
-      + share * worth(held) * (fresh.get(at) else no_purse).money,
-  })
-}
-
-// If the claim is false, the records that are left average at most slack / left points. So a stake
-// that's paid back in proportion to that isn't expected to gain.
-pub spec fn after_bet(before: Bettor, goal: F64, points: i128) -> Bettor {
-  next = Bettor { ..before, left: before.left - 1, slack: before.slack - points }
-  if before.slack <= 0 or before.value >= goal { return next }
-
-  // These always fit, as a Score's do, but only a number that fits has a float.
-  if not (0 <= before.left <= Int.max_value() and before.slack <= i128.max_value()) { return next }
-  pays = F64(points) * F64(Int(before.left)) / F64(i128(before.slack))
-  purses = before.purses.map(purse => Purse {
-    stake: purse.stake,
-    money: purse.money * (1.0 - purse.stake + purse.stake * pays),
-  })
-
-  Bettor { ..next, purses, value: worth(purses) }
-}
-
-// The bet on the list is the same, with the record's handicap added to its points.
-pub spec fn after_list_bet(
-  before: Bettor,
-  plain: Bettor,
-  goal: F64,
-  points: i128,
-  on_file: i128,
-) -> Bettor {
-  bets = before.on_list else return plain
-  raised = points + max(bets.par - on_file, 0)
-  if not (0 <= raised <= i128.max_value()) { return plain }
-  next = after_bet(Bettor { ..before, purses: bets.purses, slack: bets.slack }, goal, raised)
-  on_list = ListBettor { ..bets, purses: next.purses, slack: next.slack }
-  if before.value >= goal { return Bettor { ..plain, on_list } }
-  Bettor { ..plain, on_list, value: 0.25 * worth(plain.purses) + 0.75 * worth(next.purses) }
-}
-
-pub spec fn worth(purses: [Purse]) -> F64 {
-  last = purses.last() else return 0.0
-  worth(purses[..purses.size - 1]) + last.money
-}
 
 pub fn Score.new(target: Target, risk: Risk) -> Score {
   claim result.value == 1.0 and identical(result.goal, 1.0 / risk) and result.history.is_empty()
@@ -302,7 +195,11 @@ pub fn Deal.revised_to(self, expected: Shape) -> Deal {
 pub fn dealt_again(purses: [Purse], deal: Deal) -> List<Purse> {
   claim identical(
     result,
-    mixed(purses, purses_for(deal.expected, deal.even, deal.records), 0.75 / deal.times_revised),
+    mixed(
+      purses,
+      purses_for(deal.expected, deal.even, deal.records),
+      model_first_redeal / deal.times_revised,
+    ),
   )
 
   // Whatever the figures, she still never stakes more than she has.
@@ -387,55 +284,4 @@ fn ladder(even: F64, records: Size) -> List<F64> {
   }
 
   stakes
-}
-
-proof fn worth_of_equal(purses: [Purse], money: F64) {
-  require purses.size <= most_stakes, 0.001 <= money <= 1.0, F64(purses.size) * money <= 2.0
-  require every purse in purses { purse.money == money }
-
-  claim (worth(purses) - F64(purses.size) * money).abs() <= F64(purses.size) * 5e-15
-
-  if purses.size > 0 { worth_of_equal(purses[..purses.size - 1], money) }
-}
-
-// A list that isn't bet on leaves the score as it would be with none.
-pub proof fn unused_list_is_ignored(listed: Score, bare: Score) {
-  require identical(bare.target.planned, Claim { ..listed.target.planned, recorded: none })
-  require listed.target.records == bare.target.records, identical(listed.goal, bare.goal)
-  require listed.on_list is none, listed.history == bare.history
-  require identical(listed.revised, bare.revised)
-
-  claim identical(listed.value, bare.value)
-
-  on_file_is_ignored(
-    at_start(bare.target),
-    bare.goal,
-    bare.history,
-    listed.on_file,
-    bare.on_file,
-    bare.revised,
-  )
-}
-
-proof fn on_file_is_ignored(
-  start: Bettor,
-  goal: F64,
-  history: [i128],
-  a: [i128],
-  b: [i128],
-  revised: [Shape?],
-) {
-  require start.on_list is none, a.size == history.size, b.size == history.size
-  require revised.size == history.size
-
-  claim identical(
-    after_bets(start, goal, history, a, revised),
-    after_bets(start, goal, history, b, revised),
-  )
-  claim after_bets(start, goal, history, a, revised).on_list is none
-
-  last = history.size - 1
-  if last >= 0 {
-    on_file_is_ignored(start, goal, history[..last], a[..last], b[..last], revised[..last])
-  }
 }
