@@ -120,35 +120,44 @@ pub fn Score.add(edit self, points: i128, on_file: i128, revised: Shape? = none)
   claim if (old self).has_crossed() { @has_crossed() }
 
   is_betting = not @has_crossed()
-  if revised is some(expected) and expected != @deal.expected {
-    @deal = @deal.revised_to(expected)
-    @purses = dealt_again(@purses, @deal)
-  }
-
-  // With no slack there are no fair odds, but the next point that's earned proves the claim.
-  if is_betting and @slack > 0 {
-    pay(edit @purses, F64(points) * F64(@left) / F64(@slack))
-    @value = total(@purses)
-  }
-
-  if edit @on_list is some(bets) {
-    raised = points + handicap(bets.par, on_file)
-    if is_betting and bets.slack > 0 {
-      pay(edit bets.purses, F64(raised) * F64(@left) / F64(bets.slack))
-    }
-
-    if is_betting {
+  if revised is some(expected) { follow_revision(edit @deal, edit @purses, expected) }
+  if is_betting {
+    bet(edit @purses, points, @left, @slack)
+    if edit @on_list is some(bets) {
+      bet(edit bets.purses, bets.raised(points, on_file), @left, bets.slack)
       @value = (1.0 - trust_in_list) * total(@purses) + trust_in_list * total(bets.purses)
+    } else if @slack > 0 {
+      @value = total(@purses)
     }
-
-    bets.slack -= raised
   }
 
+  // Whether or not it was bet on, the record is taken out of those that are left.
+  if edit @on_list is some(bets) { bets.slack -= bets.raised(points, on_file) }
   @left -= 1
   @slack -= points
   @history = proof_only(@history + [points])
   @on_file = proof_only(@on_file + [on_file])
   @revised = proof_only(@revised + [revised])
+}
+
+fn follow_revision(edit deal: Deal, edit purses: List<Purse>, expected: Shape) {
+  if expected == deal.expected { return }
+  deal = deal.revised_to(expected)
+  purses = dealt_again(purses, deal)
+}
+
+// What a record earns for the bets on the list: its points, and its handicap.
+fn ListBets.raised(self, points: i128, on_file: i128) -> i128 {
+  require 0 <= points < 1 << 64, on_file >= 0
+
+  points + handicap(@par, on_file)
+}
+
+// Settles one set of purses' bets on a record, which is one of `left` that hold at most `slack`
+// points if the claim is false. With no slack there are no fair odds, and so no bet, but the next
+// point that's earned proves the claim.
+inline fn bet(edit purses: List<Purse>, points: i128, left: Size, slack: i128) {
+  if slack > 0 { pay(edit purses, F64(points) * F64(left) / F64(slack)) }
 }
 
 fn pay(edit purses: List<Purse>, payout: F64) {
