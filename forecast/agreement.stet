@@ -2,23 +2,24 @@
 
 import ../claims { Target }
 import ../handicap { Par }
-import ../shape { Sample, Shape, Summary }
+import ../shape { Shape }
+import ./stats { Stats, TrimmableStats }
 
 pub type Agreement {
   pub readonly par: Par,
   // The shape that the records have if the list is right.
   pub readonly listed: Shape,
   // What's on file for the records that have been scored, on a Shape's scale.
-  pub readonly on_file: Summary,
+  pub readonly on_file: TrimmableStats,
   // Each finding less what's on file, on the same scale.
-  pub readonly errors: Summary,
+  pub readonly errors: TrimmableStats,
   // The same, as a share of what the bets on the list expected of that record. It's -1 if they lose
   // their whole stake, and is kept to 1 so that a rare windfall doesn't look like a wide spread.
-  pub readonly shares: Sample,
+  pub readonly shares: Stats,
 }
 
 pub fn Agreement.new(target: Target, par: Par) -> Agreement {
-  var values = Sample.empty()
+  var values = Stats.empty()
   for record in 0..target.records {
     values.add(F64(target.points_on_file(record)) / F64(target.span()))
   }
@@ -27,9 +28,9 @@ pub fn Agreement.new(target: Target, par: Par) -> Agreement {
   Agreement {
     par,
     listed,
-    on_file: Summary.empty(),
-    errors: Summary.empty(),
-    shares: Sample.empty(),
+    on_file: TrimmableStats.empty(),
+    errors: TrimmableStats.empty(),
+    shares: Stats.empty(),
   }
 }
 

@@ -1,8 +1,9 @@
 // Reads the findings, for what the records are like when the reported figures are the guide.
 
 import ../evidence { Evidence }
-import ../shape { Sample, Shape }
+import ../shape { Shape }
 import ./stance { Stance }
+import ./stats { Stats }
 
 // The report counts for this many records, so that a few alike don't look like certainty. It counts
 // for fewer if its spread was only assumed.
@@ -22,7 +23,7 @@ pub fn whole_shape(evidence: Evidence, stance: Stance) -> Shape {
 // unusual one is taken to be the only one.
 fn shape_with_spread(evidence: Evidence, stance: Stance) -> Shape {
   expected = evidence.expected_shape()
-  sample = evidence.observed.values.usual(expected)
+  sample = evidence.observed.values.usual_for(expected)
   pooled = sample.pooled_with(expected, weight_with_spread)
 
   // Findings understate the variance until a rare value has turned up, so the report has a say.
@@ -37,7 +38,7 @@ fn shape_without_spread(evidence: Evidence, stance: Stance) -> Shape {
   expected = evidence.expected_shape()
   sample = match stance {
     :likely => evidence.observed.values.all
-    :hopeful => evidence.observed.values.usual()
+    :hopeful => evidence.observed.values.without_outliers()
   }
 
   // The report's say in the variance is only through its mean.
@@ -58,7 +59,7 @@ fn shape_without_spread(evidence: Evidence, stance: Stance) -> Shape {
 fn whole_mean(
   evidence: Evidence,
   expected: F64,
-  sample: Sample,
+  sample: Stats,
   variance: F64,
   stance: Stance,
 ) -> F64 {
@@ -77,7 +78,7 @@ fn whole_mean(
 }
 
 // How far the sample's mean is likely to be from that of all the records.
-fn standard_error(evidence: Evidence, sample: Sample, variance: F64) -> F64 {
+fn standard_error(evidence: Evidence, sample: Stats, variance: F64) -> F64 {
   if sample.count == 0.0 { return F64.infinity() }
   unseen_share = F64(evidence.score.left) / F64(evidence.target.records)
   (variance / sample.count * unseen_share).sqrt()

@@ -3,18 +3,18 @@
 
 import ../claims { Target }
 import ../handicap { Par }
-import ../shape { Summary }
 import ./agreement { Agreement }
+import ./stats { TrimmableStats }
 
 pub type Observed {
   // The values that have been scored, on a Shape's scale.
-  pub readonly values: Summary,
+  pub readonly values: TrimmableStats,
   // This is none unless a list is being bet on.
   pub readonly agreement: Agreement?,
 }
 
 pub fn Observed.new(target: Target, par: Par?) -> Observed {
-  Observed { values: Summary.empty(), agreement: par.map(level => Agreement(target, level)) }
+  Observed { values: TrimmableStats.empty(), agreement: par.map(level => Agreement(target, level)) }
 }
 
 // Takes in the next record to be scored, which has earned these points, and has those on file.
