@@ -74,8 +74,8 @@ fn records_needed_if(evidence: Evidence, outlook: Outlook) -> Size {
   bets = score.on_list else return plain.records_to_reach(score.goal, outright)
 
   // Either set of purses may take the score to its goal, while the other holds its ground.
-  by_list = records_by_list_bets(score, bets, outlook.against_list, outright)
-  records_by_plain_bets(score, plain, by_list)
+  so_far = records_by_list_bets(score, bets, outlook.against_list, outright)
+  records_by_plain_bets(score, plain, so_far)
 }
 
 // The unseen records have to make up the difference from the whole, as far as their bounds allow.

@@ -156,7 +156,7 @@ fn ListBets.raised(self, points: i128, on_file: i128) -> i128 {
 // Settles one set of purses' bets on a record, which is one of `left` that hold at most `slack`
 // points if the claim is false. With no slack there are no fair odds, and so no bet, but the next
 // point that's earned proves the claim.
-inline fn bet(edit purses: List<Purse>, points: i128, left: Size, slack: i128) {
+fn bet(edit purses: List<Purse>, points: i128, left: Size, slack: i128) {
   if slack > 0 { pay(edit purses, F64(points) * F64(left) / F64(slack)) }
 }
 
