@@ -18,18 +18,17 @@ None.
 12. A revision that's undone before the next draw changes no forecast or advice, then or later.
 13. A full count is only advised if it's no more work than the forecast, and is the less work even on a hopeful reading of the findings. The hopeful reading of a lone unusual finding is that it's the only one.
 14. No plan, finding, revision or order of calls makes the package panic or loop forever.
-15. Asking how a check stands doesn't take a pass over its findings, or over a list.
+15. Asking how a check stands doesn't take a pass over its findings, or over a list. README.md's limits give the one case where `awaited()` comes near to that.
 
 ## Other rules that a user would notice
 ### Plans and refusals
 - A plan needs from 1 to 2^56 records, at least one claim, a seed that isn't blank, and a `count_cost` above 0 and at most 1. Its risk is above 0 and below 1, and not so tiny that 1 / risk overflows.
-- Each claim needs a `low` that's less than its `high`, a `per` of at least 1, and a `reported` average from `low` to `high`. A `spread` is finite and not negative. An empty `recorded` list is refused, like any other of the wrong length.
-- A plan is only refused as `:recorded` if none of its claims has another flaw. A plan or a revision is refused as `:reported` before `:spread`.
+- Each claim needs a `low` that's less than its `high`, a `per` of at least 1, and a `reported` average from `low` to `high`. A `spread` is finite and not negative. A `recorded` list needs one value for each record, so an empty one is refused. It need not agree with `reported` or `spread`.
+- A revision is refused if there's no such claim, and otherwise as a plan would be for those figures, with `:reported` before `:spread`. A plan is only refused as `:recorded` if none of its claims has another flaw.
 - Two different values beyond a bound are different findings. `report` refuses such a value as out of bounds even if it repeats a verified one.
-- A missing record that turns up is refused, even by `report_verified`. To correct any finding, repeat the check from its plan.
 
 ### Scores and standings
-- A score waits for findings that were drawn earlier, but settling a claim outright uses every finding that has come back.
+- A score waits for findings that were drawn earlier, but settling a claim outright uses every finding that has come back. So do the discrepancies, even those of a settled claim.
 - A score stops changing once it reaches 1 / risk. Later findings can still make that claim `:proved`, `:refuted`, `:too_many_missing` or `:bounds_broken`, and a refuted claim isn't confirmed.
 - A verified value beyond either bound is scored as the worst value, in its turn. So a `:bounds_broken` claim's score goes on as if that record were missing, and can reach 1 / risk without confirming it.
 - A right list doesn't make a check much longer than none.
@@ -41,6 +40,7 @@ None.
 - The forecast doesn't learn the values' shape: it assumes the hardest values that have the average and the spread.
 - A finding that has come back is work done, whether sampling goes on or there's a full count, even if it isn't scored yet. The advice to count isn't binding, and later findings can change it.
 - A claim that its own reported figure doesn't support, such as a reported tie, is accepted. Unless its list supports it, it's usually sent straight to a full count.
-- With no `spread`, or for a list's errors, a finding is unusual if its squared distance from the mean is over a quarter of the sum of the others'. That mean and sum leave out the two lowest and the two highest.
+- An unusual finding that's taken to be the only one still counts toward the score and the total. The advice always reads it that way, and the forecast does if there's a `spread` or a list guides it.
+- A finding is unusual if it's over 2.5 spreads from `reported`. With no `spread`, or for a list's errors, it's unusual if its squared distance from the mean is over a quarter of the sum of the others'. That mean and sum leave out the two lowest and the two highest.
 - A list's average is believed until the mismatches are 2.5 standard errors from it, which takes seven of one size and direction. So one early mismatch in a large check doesn't call for a full count.
-- The forecast goes back to `reported` and `spread` once the list is plainly wrong and its errors vary more than the values do. That's never so while one value is on file for all the scored findings, leaving out up to two on each side of it.
+- The forecast goes back to `reported` and `spread` once the list is plainly wrong and its errors vary more than the values do. That's never so while one value is on file for all the scored findings, leaving out up to two on each side of it. With such a list, the average is learned from the findings, and not from `reported`.

@@ -1,4 +1,4 @@
-// The package's known limits, with the answers that it gives at each.
+// Limits that README.md gives, with the answers that it gives at each.
 
 import confident { Advice, Check, Claim, Plan }
 import ./expectations { keep_going }
